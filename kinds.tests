@@ -1,0 +1,37 @@
+test "a kind is itself and each of its ancestors, and nothing else" {
+  var kinds = Kinds.new()
+  io = kinds.add("io")
+  parse = kinds.add("parse")
+  timeout = kinds.add("timeout", io)
+  expect [timeout, io, any_kind].all(ancestor => kinds.is_a(timeout, ancestor))
+  expect not kinds.is_a(timeout, parse) and not kinds.is_a(parse, io)
+  expect not kinds.is_a(io, timeout) and not kinds.is_a(any_kind, io)
+}
+
+test "kinds are found by name" {
+  var kinds = Kinds.new()
+  io = kinds.add("io")
+  expect kinds.find("io") == io and kinds.find("any") == any_kind and kinds.find("IO") is none
+  expect kinds.name(io) == "io" and kinds.name(any_kind) == "any"
+}
+
+test "a name can't be used twice" {
+  var kinds = Kinds.new()
+  io = kinds.add("io")
+  expect kinds.add("io", io) fails :duplicate_name("io")
+  expect kinds.add("any") fails :duplicate_name("any")
+  expect kinds.find("io") == io and kinds.add("parse").id == 2
+}
+
+test "a kind from a larger hierarchy is unknown" {
+  var larger = Kinds.new(), kinds = Kinds.new()
+  stranger = larger.add("stranger")
+  expect kinds.add("child", stranger) fails :unknown_kind(_)
+  expect kinds.name(stranger) fails :unknown_kind(_)
+  expect kinds.find("child") is none and not kinds.is_a(stranger, any_kind)
+}
+
+test "errors say what's wrong" {
+  expect "{KindError.duplicate_name("io")}" == `there is already a kind named "io"`
+  expect "{KindError.unknown_kind(Kind { id: 7 })}" == "kind 7 isn't in this hierarchy"
+}
