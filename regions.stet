@@ -1,0 +1,42 @@
+// The regions that a user supplies, and the reasons to refuse them.
+
+import ./kinds { Kind, Kinds }
+
+// Catches signals of its kind, and of every kind below that. The action is the user's own value,
+// such as a step's name or an address to jump to.
+pub data Handler<Action: Owned> { kind: Kind, action: Action }
+
+// Covers the positions from start up to, but not including, end. Its handlers are tried in order.
+// Its cleanup is due when a signal leaves it, which is when none of those catches the signal.
+pub data Region<Action: Owned> {
+  start: Int,
+  end: Int,
+  handlers: List<Handler<Action>> = [],
+  cleanup: Action? = none,
+}
+
+// A handler's position in its region's list, and that region's position in the user's list.
+pub data HandlerId { region: Size, handler: Size }
+
+// Each number is a position in the user's list of regions.
+pub type Refusal = backward(Size) | unknown_kind(HandlerId) | partial_overlap(Size, Size)
+
+Refusal is Shown {
+  fn text(self) -> Text {
+    match self {
+      :backward(region) => "region {region} ends before it starts"
+      :unknown_kind(id) => "handler {id.handler} of region {id.region} is for an unknown kind"
+      :partial_overlap(first, second) => "regions {first} and {second} partly overlap"
+    }
+  }
+}
+
+// Refuses the first region that's wrong in itself, whatever the others are.
+pub fn check_each<Action: Owned>(kinds: Kinds, regions: [Region<Action>]) fails Refusal {
+  for index, region in regions {
+    if region.end < region.start { fail :backward(index) }
+    if region.handlers.find_where(handler => not kinds.has(handler.kind)) is some(handler) {
+      fail :unknown_kind(HandlerId { region: index, handler })
+    }
+  }
+}
