@@ -58,3 +58,24 @@ fn still_open(spans: [Span], parents: [Size?], from: Size?, position: Int) -> Si
   while open is some(index) and spans[index].end <= position { open = parents[index] }
   open
 }
+
+// A stretch of positions that all have the same innermost span.
+pub data Piece { start: Int, end: Int, span: Size }
+
+// Cuts the covered positions into sorted, disjoint pieces.
+pub fn Nesting.pieces(self) -> List<Piece> {
+  var pieces = List<Piece>()
+  for index, span in @spans {
+    // Until the next span opens, the innermost one can only be this span or one around it.
+    next_start = @spans.get(index + 1)?.start else Int.max_value()
+    var start = span.start, open: Size? = index
+    while start < next_start and open is some(innermost) {
+      end = min(@spans[innermost].end, next_start)
+      pieces.push(Piece { start, end, span: innermost })
+      start = end
+      open = still_open(@spans, @parents, open, start)
+    }
+  }
+
+  pieces
+}

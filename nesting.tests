@@ -88,3 +88,27 @@ test "refusals say what's wrong" {
   expect "{Refusal.unknown_kind(HandlerId { region: 4, handler: 1 })}"
     == "handler 1 of region 4 is for an unknown kind"
 }
+
+// Each piece's range, and the region that's innermost there.
+fn cut(ranges: [(Int, Int)]) -> List<(Int, Int, Int)> {
+  nesting = nest_ranges(ranges)
+  nesting.pieces().map(piece => (piece.start, piece.end, Int(nesting.spans[piece.span].region)))
+}
+
+test "an outer region resumes after an inner one" {
+  expect cut([(0, 9), (2, 7), (3, 4)]) == [(0, 2, 0), (2, 3, 1), (3, 4, 2), (4, 7, 1), (7, 9, 0)]
+}
+
+test "regions that share an end leave no empty piece" {
+  expect cut([(0, 6), (0, 3), (3, 6), (3, 6)]) == [(0, 3, 1), (3, 6, 3)]
+}
+
+test "positions outside every region are in no piece" {
+  expect cut([]) == []
+  expect cut([(5, 6), (-2, 1)]) == [(-2, 1, 1), (5, 6, 0)]
+}
+
+test "a piece can reach the largest Int" {
+  (low, high) = (Int.min_value(), Int.max_value())
+  expect cut([(low, high), (0, 1)]) == [(low, 0, 0), (0, 1, 1), (1, high, 0)]
+}
