@@ -1,0 +1,83 @@
+// These tests see only what the package's users see.
+import handlers { Handler, Kind, Kinds, Outcome, Region, Row, any_kind, compile }
+
+fn on(kind: Kind, action: Str) -> Handler<Text> { Handler { kind, action } }
+
+fn outcome(take cleanups: List<Text>, take handler: Text?) -> Outcome<Text> {
+  Outcome { cleanups, handler }
+}
+
+test "a signal goes to the nearest handler for its kind, after the cleanups on the way" {
+  var kinds = Kinds.new()
+  io = kinds.add("io")
+  timeout = kinds.add("timeout", io)
+  parse = kinds.add("parse")
+  regions: List<Region<Text>> = [
+    Region { start: 3, end: 5, handlers: [on(timeout, "retry")], cleanup: "hang up" },
+    Region { start: 0, end: 10, handlers: [on(io, "alert")], cleanup: "unlock" },
+    Region { start: 2, end: 8, cleanup: "close" },
+  ]
+
+  flat = compile(kinds, regions)
+  expect flat.lookup(3, timeout) == outcome([], "retry")
+  expect flat.lookup(4, io) == outcome(["hang up", "close"], "alert")
+  expect flat.lookup(5, timeout) == outcome(["close"], "alert")
+  expect flat.lookup(4, parse) == outcome(["hang up", "close", "unlock"], none)
+  expect flat.lookup(each(-1, 10), timeout) == outcome([], none)
+}
+
+test "the first handler that fits wins, even over a closer fit" {
+  var kinds = Kinds.new()
+  io = kinds.add("io")
+  flat =
+    compile(kinds, [Region { start: 0, end: 1, handlers: [on(any_kind, "all"), on(io, "io")] }])
+  expect flat.lookup(0, io) == outcome([], "all")
+}
+
+test "a second region with the same range runs a cleanup before the handler" {
+  regions: List<Region<Text>> = [
+    Region { start: 0, end: 4, handlers: [on(any_kind, "recover")] },
+    Region { start: 0, end: 4, cleanup: "close" },
+  ]
+
+  expect compile(Kinds.new(), regions).lookup(2, any_kind) == outcome(["close"], "recover")
+  expect compile(Kinds.new(), regions.reversed()).lookup(2, any_kind) == outcome([], "recover")
+}
+
+test "with no regions, nothing is caught" {
+  flat = compile(Kinds.new(), List<Region<Text>>())
+  expect flat.rows.is_empty() and flat.lookup(0, any_kind) == outcome([], none)
+}
+
+test "the ends of Int's range are positions too" {
+  (low, high) = (Int.min_value(), Int.max_value())
+  flat = compile(Kinds.new(), [Region<Text> { start: low, end: high, cleanup: "close" }])
+  expect flat.lookup(each(low, high - 1), any_kind) == outcome(["close"], none)
+  expect flat.lookup(high, any_kind) == outcome([], none)
+}
+
+test "neighbors that do the same thing share a row, and idle regions have none" {
+  var regions = List.filled_by(100, start => Region {
+    start,
+    end: start + 1,
+    handlers: [on(any_kind, "retry")],
+  })
+
+  regions.push(Region { start: 200, end: 300 })
+  regions.push(Region { start: 300, end: 301, handlers: [on(any_kind, "retry")] })
+  flat = compile(Kinds.new(), regions)
+  expect flat.rows == [Row { start: 0, end: 100, chain: 0 }, Row { start: 300, end: 301, chain: 0 }]
+  expect flat.links.size == 1
+}
+
+test "regions that partly overlap are refused" {
+  regions: List<Region<Text>> = [Region { start: 0, end: 5 }, Region { start: 4, end: 6 }]
+  expect compile(Kinds.new(), regions) fails :partial_overlap(0, 1)
+}
+
+test "a kind that was added after compiling is refused" {
+  var kinds = Kinds.new()
+  flat = compile(kinds, [Region { start: 0, end: 1, handlers: [on(any_kind, "all")] }])
+  late = kinds.add("late")
+  expect flat.lookup(0, late) fails :unknown_kind(_)
+}
