@@ -1,0 +1,82 @@
+// A slow, plain search of the original regions, written from the spec, and small worlds to try it
+// in. It calls none of the package's logic, and keeps its own copy of the hierarchy.
+import handlers { Handler, HandlerId, Kind, Kinds, Outcome, Region, any_kind }
+
+pub type Position = Int where 0 <= it <= 8
+type KindNumber = Int where 0 <= it <= 4
+
+// With so few actions, different regions often have chains to share.
+type Action = Int where 0 <= it <= 2
+
+data Draft { ends: (Position, Position), handlers: List<(KindNumber, Action)>, cleanup: Action? }
+pub data Plan { parents: [KindNumber; 4], drafts: List<Draft> }
+
+pub data World {
+  kinds: Kinds,
+  all_kinds: List<Kind>,
+  parents: List<Int>,
+  regions: List<Region<Int>>,
+}
+
+// Builds a plan's hierarchy, and each of its regions that nests with the ones before it.
+pub fn build(plan: Plan) -> World {
+  var world = World { kinds: Kinds.new(), all_kinds: [any_kind], parents: [0], regions: [] }
+  for pick in plan.parents {
+    parent = pick % world.all_kinds.size
+    world.all_kinds.push(world.kinds.add("kind {world.all_kinds.size}", world.all_kinds[parent]))
+    world.parents.push(parent)
+  }
+
+  for draft in plan.drafts {
+    region = Region<Int> {
+      start: min(draft.ends.0, draft.ends.1),
+      end: max(draft.ends.0, draft.ends.1),
+      handlers: draft.handlers.map(((kind, action)) => Handler<Int> {
+        kind: world.all_kinds[kind],
+        action,
+      }),
+      cleanup: draft.cleanup,
+    }
+
+    if world.regions.all(other => nests(region, other)) { world.regions.push(region) }
+  }
+
+  world
+}
+
+fn nests(a: Region<Int>, b: Region<Int>) -> Bool {
+  a.end <= b.start
+    or b.end <= a.start
+    or (a.start <= b.start and b.end <= a.end)
+    or (b.start <= a.start and a.end <= b.end)
+}
+
+fn lineage(world: World, kind: Int) -> List<Int> {
+  if kind == 0 { [0] } else { lineage(world, world.parents[kind]) + [kind] }
+}
+
+// Returns what happens to a signal, and which handler catches it.
+pub fn search(world: World, position: Int, kind: Kind) -> (Outcome<Int>, HandlerId?) {
+  var around = List<Size>()
+  for index, region in world.regions {
+    if region.start <= position < region.end { around.push(index) }
+  }
+
+  around.sort_by(index => (world.regions[index].end - world.regions[index].start, -index))
+  var cleanups = List<Int>()
+  for index in around {
+    region = world.regions[index]
+    for at, handler in region.handlers {
+      if lineage(world, kind.id).has(handler.kind.id) {
+        return (
+          Outcome { cleanups, handler: handler.action },
+          HandlerId { region: index, handler: at },
+        )
+      }
+    }
+
+    if region.cleanup is some(action) { cleanups.push(action) }
+  }
+
+  (Outcome { cleanups, handler: none }, none)
+}
