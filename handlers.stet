@@ -6,6 +6,7 @@ pub module
 import ./chains
 import ./kinds as hierarchy
 import ./nesting { Nesting, Piece, nest }
+import ./reach
 import ./regions as input
 
 pub type Kind = hierarchy.Kind
@@ -23,6 +24,9 @@ pub type Refusal = input.Refusal
 pub type Step<Action: Owned> = chains.Step<Action>
 pub type Link<Action: Owned> = chains.Link<Action>
 pub type Outcome<Action: Owned> = chains.Outcome<Action>
+
+pub type Unreachable = reach.Unreachable
+pub type Reason = reach.Reason
 
 // A signal at a position from start up to, but not including, end follows the chain that begins at
 // links[chain].
@@ -74,4 +78,13 @@ pub fn Table.lookup<Action: Owned + Copy>(self, position: Int, kind: Kind) -> Ou
 fn chain_at(rows: [Row], position: Int) -> chains.Chain {
   row = try rows.get(rows.partition_point(row => row.end <= position))
   if row.start <= position { row.chain } else { none }
+}
+
+// Lists the handlers that no signal can reach, in the order that they were given. It refuses the
+// same regions as compile does.
+pub fn unreachable_handlers<Action: Owned>(
+  kinds: Kinds,
+  regions: [Region<Action>],
+) -> List<Unreachable> fails Refusal {
+  reach.find_unreachable(kinds, regions)
 }

@@ -18,7 +18,7 @@ pub fn nest<Action: Owned>(kinds: Kinds, regions: [Region<Action>]) -> Nesting f
   Nesting { spans, parents }
 }
 
-fn opens_before(a: Span, b: Span) -> Bool {
+pub fn opens_before(a: Span, b: Span) -> Bool {
   if a.start != b.start { return a.start < b.start }
   if a.end != b.end { return a.end > b.end }
   a.region < b.region

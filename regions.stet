@@ -15,6 +15,11 @@ pub data Region<Action: Owned> {
   cleanup: Action? = none,
 }
 
+// Returns the position of the region's first handler that catches the kind.
+pub fn Region.first_catcher(self, kinds: Kinds, kind: Kind) -> Size? {
+  @handlers.find_where(handler => kinds.is_a(kind, handler.kind))
+}
+
 // A handler's position in its region's list, and that region's position in the user's list.
 pub data HandlerId { region: Size, handler: Size }
 

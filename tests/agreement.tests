@@ -1,4 +1,4 @@
-import handlers { compile }
+import handlers { HandlerId, compile, unreachable_handlers }
 
 import ./model { Plan, build, search }
 
@@ -25,4 +25,41 @@ test "the rows are sorted and disjoint, and the table is small" (plan: Plan) {
   expect flat.links.size
     <= world.regions.sum(region => region.handlers.size + Int(region.cleanup is not none))
   expect Set.of(flat.links).size == flat.links.size
+}
+
+test "a handler is reported exactly when no search ends at it" (plan: Plan) {
+  world = build(plan)
+  var reached = Set<HandlerId>()
+  for position in -1..=9 {
+    for kind in world.all_kinds {
+      if search(world, position, kind).1 is some(id) { reached.add(id) }
+    }
+  }
+
+  var expected = List<HandlerId>()
+  for index, region in world.regions {
+    for handler in 0..region.handlers.size {
+      id = HandlerId { region: index, handler }
+      if not reached.has(id) { expected.push(id) }
+    }
+  }
+
+  expect unreachable_handlers(world.kinds, world.regions).map(report => report.id) == expected
+}
+
+test "deleting all the reported handlers changes no answer" (plan: Plan) {
+  world = build(plan)
+  var trimmed = copy world.regions
+  for report in reverse unreachable_handlers(world.kinds, world.regions) {
+    _ = trimmed[report.id.region].handlers.remove(report.id.handler)
+  }
+
+  (before, after) = (compile(world.kinds, world.regions), compile(world.kinds, trimmed))
+  for position in -1..=9 {
+    for kind in world.all_kinds {
+      expect after.lookup(position, kind) == before.lookup(position, kind)
+    }
+  }
+
+  expect unreachable_handlers(world.kinds, trimmed).is_empty()
 }
