@@ -29,6 +29,8 @@ pub type Kinds { entries: List<Entry>, by_name: Map<Text, Kind> }
 
 // Returns a hierarchy that has only any_kind.
 pub fn Kinds.new() -> Kinds {
+  claim every kind: Kind { result.has(kind) == (kind == any_kind) }
+
   Kinds {
     entries: [Entry { name: "any", parent: any_kind }],
     by_name: Map.of_pairs([("any", any_kind)]),
@@ -37,6 +39,15 @@ pub fn Kinds.new() -> Kinds {
 
 // Adds a kind directly below its parent.
 pub fn Kinds.add(edit self, name: Str, parent: Kind = any_kind) -> Kind fails KindError {
+  claim fails == (not (old self).has(parent) or (old self).find(name) is not none)
+  claim if fails { identical(self, old self) }
+  claim if succeeds { not (old self).has(result) and @parent_of(result) == parent }
+  claim every kind: Kind {
+    if (old self).has(kind) {
+      @has(kind) and @parent_of(kind) == (old self).parent_of(kind)
+    }
+  }
+
   if not @has(parent) { fail :unknown_kind(parent) }
   if @by_name.has(name) { fail :duplicate_name(name) }
   kind = Kind { id: @entries.size }
@@ -57,8 +68,39 @@ pub fn Kinds.name(self, kind: Kind) -> Str fails KindError {
 // Whether a kind is the ancestor itself or lies below it, so that a handler for the ancestor would
 // catch it. A kind that this hierarchy doesn't have is below nothing.
 pub fn Kinds.is_a(self, kind: Kind, ancestor: Kind) -> Bool {
+  claim result == @descends(kind, ancestor)
+
   if not @has(kind) { return false }
   var at = kind
-  while at.id > ancestor.id { at = @entries[at.id].parent }
+  while at.id > ancestor.id {
+    invariant @has(at) and @descends(at, ancestor) == @descends(kind, ancestor)
+    decreases at.id
+
+    at = @entries[at.id].parent
+  }
+
   at == ancestor
+}
+
+pub spec fn Kinds.parent_of(self, kind: Kind) -> Kind? {
+  if kind != any_kind and @has(kind) { @entries[kind.id].parent } else { none }
+}
+
+// Whether going from parent to parent, zero or more times, leads from the kind to the ancestor.
+pub spec fn Kinds.descends(self, kind: Kind, ancestor: Kind) -> Bool {
+  decreases kind.id
+  claim if result { @has(kind) and ancestor.id <= kind.id }
+
+  if kind == ancestor { return @has(kind) }
+  @parent_of(kind) is some(parent) and @descends(parent, ancestor)
+}
+
+pub proof fn descent_is_transitive(kinds: Kinds, low: Kind, middle: Kind, high: Kind) {
+  claim if kinds.descends(low, middle) and kinds.descends(middle, high) {
+    kinds.descends(low, high)
+  }
+}
+
+pub proof fn any_kind_catches_all(kinds: Kinds, kind: Kind) {
+  claim kinds.descends(kind, any_kind) == kinds.has(kind)
 }
