@@ -1,6 +1,7 @@
 // The regions that a user supplies, and the reasons to refuse them.
 
 import ./kinds { Kind, Kinds }
+import ./outward { catcher, crosses }
 
 // Catches signals of its kind, and of every kind below that. The action is the user's own value,
 // such as a step's name or an address to jump to.
@@ -17,6 +18,8 @@ pub data Region<Action: Owned> {
 
 // Returns the position of the region's first handler that catches the kind.
 pub fn Region.first_catcher(self, kinds: Kinds, kind: Kind) -> Size? {
+  claim result == catcher(kinds, self, kind)
+
   @handlers.find_where(handler => kinds.is_a(kind, handler.kind))
 }
 
@@ -36,8 +39,31 @@ Refusal is Shown {
   }
 }
 
+// Whether the regions really have the fault that a refusal names.
+pub spec fn Refusal.is_true_of<Action: Owned>(
+  self,
+  kinds: Kinds,
+  regions: [Region<Action>],
+) -> Bool {
+  match self {
+    :backward(index) => index < regions.size and regions[index].end < regions[index].start
+    :unknown_kind(id) => id.region < regions.size
+      and id.handler < regions[id.region].handlers.size
+      and not kinds.has(regions[id.region].handlers[id.handler].kind)
+    :partial_overlap(a, b) =>
+      a < regions.size and b < regions.size and crosses(regions[a], regions[b])
+  }
+}
+
 // Refuses the first region that's wrong in itself, whatever the others are.
 pub fn check_each<Action: Owned>(kinds: Kinds, regions: [Region<Action>]) fails Refusal {
+  claim if fails Refusal(refusal) { refusal.is_true_of(kinds, regions) }
+  claim if succeeds {
+    every region in regions {
+      region.start <= region.end and every handler in region.handlers { kinds.has(handler.kind) }
+    }
+  }
+
   for index, region in regions {
     if region.end < region.start { fail :backward(index) }
     if region.handlers.find_where(handler => not kinds.has(handler.kind)) is some(handler) {
