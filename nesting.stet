@@ -1,6 +1,7 @@
 // Works out which regions lie inside which.
 
 import ./kinds { Kinds }
+import ./outward { is_acceptable }
 import ./regions { Refusal, Region, check_each }
 
 // The range of a region that isn't empty, and that region's position in the user's list.
@@ -9,9 +10,15 @@ pub data Span { start: Int, end: Int, region: Size }
 // The spans are in the order that they open, so each comes before those inside it. A span's parent
 // is the nearest one around it.
 pub type Nesting { pub readonly spans: List<Span>, pub readonly parents: List<Size?> }
+  claim is_in_order(@spans) and is_nested(@spans, @spans.size)
+  claim @parents.size == @spans.size and are_parents(@spans, @parents)
 
 // Arranges the regions as a tree, or refuses them. Empty regions cover nothing, and are left out.
 pub fn nest<Action: Owned>(kinds: Kinds, regions: [Region<Action>]) -> Nesting fails Refusal {
+  claim succeeds == is_acceptable(kinds, regions)
+  claim if fails Refusal(refusal) { refusal.is_true_of(kinds, regions) }
+  claim if succeeds { are_spans_of(result.spans, regions) }
+
   check_each(kinds, regions)
   spans = sorted_spans(regions)
   parents = find_parents(spans)
@@ -25,8 +32,15 @@ pub fn opens_before(a: Span, b: Span) -> Bool {
 }
 
 fn sorted_spans<Action: Owned>(regions: [Region<Action>]) -> List<Span> {
+  claim is_in_order(result) and are_spans_of(result, regions)
+
   var spans = List<Span>()
   for index, region in regions {
+    invariant are_spans_of(spans, regions[..index])
+    invariant every j in 0..spans.size {
+      every i in 0..j { spans[i].region < spans[j].region }
+    }
+
     if region.start < region.end {
       spans.push(Span { start: region.start, end: region.end, region: index })
     }
@@ -37,8 +51,26 @@ fn sorted_spans<Action: Owned>(regions: [Region<Action>]) -> List<Span> {
 }
 
 fn find_parents(spans: [Span]) -> List<Size?> fails Refusal {
+  proved require is_in_order(spans)
+  claim if succeeds {
+    result.size == spans.size and are_parents(spans, result) and is_nested(spans, spans.size)
+  }
+
+  claim if fails Refusal(refusal) {
+    refusal is :partial_overlap(a, b) and any first in spans {
+      any second in spans {
+        first.region == a
+          and second.region == b
+          and first.start < second.start < first.end < second.end
+      }
+    }
+  }
+
   var parents = List<Size?>(), previous: Size? = none
   for index, span in spans {
+    invariant parents.size == index and up_to(previous) == index
+    invariant are_parents(spans, parents) and is_nested(spans, index)
+
     parent = still_open(spans, parents, previous, span.start)
     if parent is some(outer) and spans[outer].end < span.end {
       fail :partial_overlap(spans[outer].region, span.region)
@@ -54,8 +86,18 @@ fn find_parents(spans: [Span]) -> List<Size?> fails Refusal {
 // Walks outward from a span to the first one that hasn't ended by the given position. A sweep from
 // left to right steps over each span only once, so all of its calls together take linear time.
 fn still_open(spans: [Span], parents: [Size?], from: Size?, position: Int) -> Size? {
+  proved require are_parents(spans, parents) and up_to(from) <= parents.size
+  claim is_last_open(spans, up_to(from), position, result)
+
   var open = from
-  while open is some(index) and spans[index].end <= position { open = parents[index] }
+  while open is some(index) and spans[index].end <= position {
+    invariant up_to(open) <= up_to(from)
+      and every i in up_to(open)..up_to(from) { spans[i].end <= position }
+    decreases up_to(open)
+
+    open = parents[index]
+  }
+
   open
 }
 
@@ -78,4 +120,54 @@ pub fn Nesting.pieces(self) -> List<Piece> {
   }
 
   pieces
+}
+
+// The claims above are written in terms of these definitions, which are never compiled.
+
+// There is a span for each region that isn't empty, and for nothing else.
+pub spec fn are_spans_of<Action: Owned>(spans: [Span], regions: [Region<Action>]) -> Bool {
+  (every span in spans {
+    span.region < regions.size
+      and span.start < span.end
+      and span.start == regions[span.region].start
+      and span.end == regions[span.region].end
+  })
+    and every index in 0..regions.size {
+      if regions[index].start < regions[index].end {
+        any span in spans { span.region == index }
+      }
+    }
+}
+
+pub spec fn is_in_order(spans: [Span]) -> Bool {
+  (every span in spans { span.start < span.end }) and every j in 0..spans.size {
+    every i in 0..j { opens_before(spans[i], spans[j]) }
+  }
+}
+
+// Each of the first `count` spans is inside each earlier one, or else after it.
+pub spec fn is_nested(spans: [Span], count: Int) -> Bool {
+  count <= spans.size and every j in 0..count {
+    every i in 0..j {
+      spans[j].end <= spans[i].end or spans[i].end <= spans[j].start
+    }
+  }
+}
+
+// How many spans there are up to and including this one.
+pub spec fn up_to(span: Size?) -> Int {
+  if span is some(index) { index + 1 } else { 0 }
+}
+
+// Whether `open` is the last of the first `count` spans that hasn't ended by the position.
+pub spec fn is_last_open(spans: [Span], count: Int, position: Int, open: Size?) -> Bool {
+  up_to(open) <= count <= spans.size
+    and (if open is some(index) { position < spans[index].end })
+    and every i in up_to(open)..count { spans[i].end <= position }
+}
+
+pub spec fn are_parents(spans: [Span], parents: [Size?]) -> Bool {
+  parents.size <= spans.size and every i in 0..parents.size {
+    spans[i].start < spans[i].end and is_last_open(spans, i, spans[i].start, parents[i])
+  }
 }
