@@ -1,7 +1,7 @@
 // Works out which regions lie inside which.
 
 import ./kinds { Kinds }
-import ./outward { is_acceptable }
+import ./outward { around, is_acceptable, is_nearer }
 import ./regions { Refusal, Region, check_each }
 
 // The range of a region that isn't empty, and that region's position in the user's list.
@@ -106,17 +106,29 @@ pub data Piece { start: Int, end: Int, span: Size }
 
 // Cuts the covered positions into sorted, disjoint pieces.
 pub fn Nesting.pieces(self) -> List<Piece> {
+  claim are_sorted(result) and every piece in result { piece.span < @spans.size }
+  claim every position: Int { span_at(result, position) == innermost_at(@spans, position) }
+
   var pieces = List<Piece>()
   for index, span in @spans {
+    invariant are_cut_up_to(@spans, pieces, start_of(@spans, index))
+
     // Until the next span opens, the innermost one can only be this span or one around it.
     next_start = @spans.get(index + 1)?.start else Int.max_value()
     var start = span.start, open: Size? = index
     while start < next_start and open is some(innermost) {
+      invariant span.start <= start <= next_start and are_cut_up_to(@spans, pieces, start)
+      invariant is_last_open(@spans, index + 1, start, open)
+      decreases next_start - start
+
       end = min(@spans[innermost].end, next_start)
+      prove every position in start..end { innermost_at(@spans, position) == innermost }
       pieces.push(Piece { start, end, span: innermost })
       start = end
       open = still_open(@spans, @parents, open, start)
     }
+
+    prove every position in start..next_start { innermost_at(@spans, position) is none }
   }
 
   pieces
@@ -169,5 +181,91 @@ pub spec fn is_last_open(spans: [Span], count: Int, position: Int, open: Size?) 
 pub spec fn are_parents(spans: [Span], parents: [Size?]) -> Bool {
   parents.size <= spans.size and every i in 0..parents.size {
     spans[i].start < spans[i].end and is_last_open(spans, i, spans[i].start, parents[i])
+  }
+}
+
+pub spec fn innermost_at(spans: [Span], position: Int) -> Int? {
+  spans.find_last_where(span => span.start <= position < span.end)
+}
+
+pub spec fn are_sorted(pieces: [Piece]) -> Bool {
+  (every piece in pieces { piece.start < piece.end }) and every j in 0..pieces.size {
+    every i in 0..j { pieces[i].end <= pieces[j].start }
+  }
+}
+
+pub spec fn span_at(pieces: [Piece], position: Int) -> Int? {
+  last = try pieces.last()
+  if last.start <= position < last.end {
+    last.span
+  } else {
+    span_at(pieces[..pieces.size - 1], position)
+  }
+}
+
+spec fn start_of(spans: [Span], index: Int) -> Int { spans.get(index)?.start else Int.max_value() }
+
+spec fn are_cut_up_to(spans: [Span], pieces: [Piece], limit: Int) -> Bool {
+  are_sorted(pieces)
+    and (every piece in pieces { piece.end <= limit and piece.span < spans.size })
+    and every position: Int {
+      span_at(pieces, position)
+        == if position < limit { innermost_at(spans, position) } else { none }
+    }
+}
+
+// The regions of a span and of each span around it, going from parent to parent.
+pub spec fn Nesting.lineage(self, span: Int) -> [Int] {
+  require 0 <= span < @spans.size
+  decreases span
+
+  [Int(@spans[span].region)] + if @parents[span] is some(parent) { @lineage(parent) } else { [] }
+}
+
+// From any span that covers a position, the parents lead through all the earlier ones that cover
+// it.
+proof fn lineage_has_the_open_spans<Action: Owned>(
+  nesting: Nesting,
+  regions: [Region<Action>],
+  span: Int,
+  position: Int,
+) {
+  require are_spans_of(nesting.spans, regions), 0 <= span < nesting.spans.size
+  require nesting.spans[span].start <= position < nesting.spans[span].end
+  decreases span
+  claim every region in nesting.lineage(span) {
+    any i in 0..=span {
+      nesting.spans[i].region == region and position < nesting.spans[i].end
+    }
+  }
+
+  claim every i in 0..=span {
+    if position < nesting.spans[i].end { nesting.lineage(span).has(nesting.spans[i].region) }
+  }
+
+  claim nesting.lineage(span).strictly_sorted((a, b) => is_nearer(regions, a, b))
+
+  if nesting.parents[span] is some(parent) {
+    lineage_has_the_open_spans(nesting, regions, parent, position)
+  }
+}
+
+// Going from parent to parent meets the same regions as searching outward does, in the same order.
+pub proof fn lineage_is_the_way_out<Action: Owned>(
+  nesting: Nesting,
+  regions: [Region<Action>],
+  position: Int,
+) {
+  require are_spans_of(nesting.spans, regions)
+  claim around(regions, regions.size, position)
+    == if innermost_at(nesting.spans, position) is some(span) { nesting.lineage(span) } else { [] }
+
+  if innermost_at(nesting.spans, position) is some(span) {
+    lineage_has_the_open_spans(nesting, regions, span, position)
+    same_members_sorted(
+      nesting.lineage(span),
+      around(regions, regions.size, position),
+      (a, b) => is_nearer(regions, a, b),
+    )
   }
 }
