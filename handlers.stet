@@ -5,7 +5,8 @@ pub module
 
 import ./chains
 import ./kinds as hierarchy
-import ./nesting { Nesting, Piece, nest }
+import ./nesting { Piece, are_sorted, lineage_is_the_way_out, nest, span_at }
+import ./outward { around, is_acceptable }
 import ./reach
 import ./regions as input
 
@@ -38,24 +39,61 @@ pub type Table<Action: Owned> {
   pub readonly rows: List<Row>,
   pub readonly links: List<Link<Action>>,
 }
+  claim are_sorted_and_disjoint(@rows)
+  claim chains.lead_backward(@links) and every row in @rows { row.chain < @links.size }
 
 // Flattens regions, which may be in any order. Of two with the same range, the later is inside.
 pub fn compile<Action: Owned + Key + Copy>(kinds: Kinds, regions: [Region<Action>]) -> Table<Action>
     fails Refusal {
+  claim succeeds == is_acceptable(kinds, regions)
+  claim if fails input.Refusal(refusal) { refusal.is_true_of(kinds, regions) }
+  claim if succeeds { result.is_table_of(kinds, regions) }
+
   nesting = nest(kinds, regions)
   var builder = chains.Builder<Action>.new(), span_chains = List<chains.Chain>()
   for index, span in nesting.spans {
+    invariant span_chains.size == index
+      and every chain in span_chains { chains.is_chain_of(builder.links, chain) }
+    invariant every done in 0..index {
+      identical(
+        chains.steps_from(builder.links, span_chains[done]),
+        chains.steps_along(regions, nesting.lineage(done)),
+      )
+    }
+
     outer = if nesting.parents[index] is some(parent) { span_chains[parent] } else { none }
     span_chains.push(builder.add_region(regions[span.region], outer))
   }
 
-  Table { kinds, rows: rows_of(nesting.pieces(), span_chains), links: builder.links }
+  rows = rows_of(nesting.pieces(), span_chains)
+  prove every position: Int {
+    identical(
+      chains.steps_from(builder.links, row_chain(rows, position)),
+      chains.steps_along(regions, around(regions, regions.size, position)),
+    )
+  } by {
+    lineage_is_the_way_out(nesting, regions, position)
+  }
+
+  Table { kinds, rows, links: builder.links }
 }
 
 // Leaves out the pieces that have nothing to do, and joins neighbors that have the same chain.
 fn rows_of(pieces: [Piece], span_chains: [chains.Chain]) -> List<Row> {
+  proved require are_sorted(pieces) and every piece in pieces { piece.span < span_chains.size }
+  claim are_sorted_and_disjoint(result) and every row in result { span_chains.has(row.chain) }
+  claim every position: Int {
+    row_chain(result, position) == piece_chain(pieces, span_chains, position)
+  }
+
   var rows = List<Row>()
-  for piece in pieces {
+  for index, piece in pieces {
+    invariant are_sorted_and_disjoint(rows) and every row in rows { span_chains.has(row.chain) }
+    invariant every row in rows { index > 0 and row.end <= pieces[index - 1].end }
+    invariant every position: Int {
+      row_chain(rows, position) == piece_chain(pieces[..index], span_chains, position)
+    }
+
     chain = span_chains[piece.span] else continue
     if rows.last() is some(last) and last.end == piece.start and last.chain == chain {
       rows[rows.size - 1].end = piece.end
@@ -71,11 +109,23 @@ fn rows_of(pieces: [Piece], span_chains: [chains.Chain]) -> List<Row> {
 // the hierarchy when the table was compiled.
 pub fn Table.lookup<Action: Owned + Copy>(self, position: Int, kind: Kind) -> Outcome<Action>
     fails KindError {
+  spec answer = chains.run(@kinds, @steps_at(position), kind)
+  claim succeeds == @kinds.has(kind)
+  claim if succeeds {
+    identical(result.cleanups, answer.cleanups) and identical(result.handler, answer.handler)
+  }
+
   if not @kinds.has(kind) { fail :unknown_kind(kind) }
   chains.follow(@kinds, @links, chain_at(@rows, position), kind)
 }
 
 fn chain_at(rows: [Row], position: Int) -> chains.Chain {
+  proved require are_sorted_and_disjoint(rows)
+  claim result == row_chain(rows, position)
+  claim if result is some(chain) {
+    any row in rows { row.chain == chain }
+  }
+
   row = try rows.get(rows.partition_point(row => row.end <= position))
   if row.start <= position { row.chain } else { none }
 }
@@ -87,4 +137,34 @@ pub fn unreachable_handlers<Action: Owned>(
   regions: [Region<Action>],
 ) -> List<Unreachable> fails Refusal {
   reach.find_unreachable(kinds, regions)
+}
+
+// The claims above are written in terms of these definitions, which are never compiled.
+
+pub spec fn are_sorted_and_disjoint(rows: [Row]) -> Bool {
+  (every row in rows { row.start < row.end }) and every j in 0..rows.size {
+    every i in 0..j { rows[i].end <= rows[j].start }
+  }
+}
+
+pub spec fn Table.steps_at(self, position: Int) -> [Step<Action>] {
+  chains.steps_from(@links, row_chain(@rows, position))
+}
+
+// Each position's chain has the steps of the regions around it, from the inside out.
+pub spec fn Table.is_table_of(self, kinds: Kinds, regions: [Region<Action>]) -> Bool {
+  identical(@kinds, kinds) and every position: Int {
+    identical(
+      @steps_at(position),
+      chains.steps_along(regions, around(regions, regions.size, position)),
+    )
+  }
+}
+
+spec fn row_chain(rows: [Row], position: Int) -> Int? {
+  rows[try rows.find_last_where(row => row.start <= position < row.end)].chain
+}
+
+spec fn piece_chain(pieces: [Piece], span_chains: [chains.Chain], position: Int) -> Int? {
+  try span_chains.get(try span_at(pieces, position))
 }
