@@ -6,7 +6,7 @@ pub module
 import ./chains
 import ./kinds as hierarchy
 import ./nesting { Piece, are_sorted, lineage_is_the_way_out, nest, span_at }
-import ./outward { around, is_acceptable }
+import ./outward { around, is_acceptable, is_handler_of, is_reachable }
 import ./reach
 import ./regions as input
 
@@ -136,6 +136,15 @@ pub fn unreachable_handlers<Action: Owned>(
   kinds: Kinds,
   regions: [Region<Action>],
 ) -> List<Unreachable> fails Refusal {
+  claim succeeds == is_acceptable(kinds, regions)
+  claim if fails input.Refusal(refusal) { refusal.is_true_of(kinds, regions) }
+  claim if succeeds {
+    every id: HandlerId {
+      result.any(report => report.id == id)
+        == (is_handler_of(regions, id) and not is_reachable(kinds, regions, id))
+    }
+  }
+
   reach.find_unreachable(kinds, regions)
 }
 

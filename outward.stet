@@ -2,7 +2,7 @@
 // these terms. None of this is compiled, and it shares no logic with the code that it judges.
 
 import ./kinds { Kind, Kinds }
-import ./regions { Region }
+import ./regions { HandlerId, Region }
 
 pub spec fn covers<Action: Owned>(region: Region<Action>, position: Int) -> Bool {
   region.start <= position < region.end
@@ -86,4 +86,47 @@ pub spec fn search_outward<Action: Owned>(
   kind: Kind,
 ) -> Answer<Action> {
   search_path(kinds, regions, around(regions, regions.size, position), kind)
+}
+
+// Whether a signal is caught on its way out before it gets to a region.
+pub spec fn is_caught_inside<Action: Owned>(
+  kinds: Kinds,
+  regions: [Region<Action>],
+  region: Int,
+  position: Int,
+  kind: Kind,
+) -> Bool {
+  any inner in 0..regions.size {
+    covers(regions[inner], position)
+      and is_nearer(regions, inner, region)
+      and catcher(kinds, regions[inner], kind) is not none
+  }
+}
+
+pub spec fn is_handler_of<Action: Owned>(regions: [Region<Action>], id: HandlerId) -> Bool {
+  id.region < regions.size and id.handler < regions[id.region].handlers.size
+}
+
+// Whether the search for a signal ends at this handler.
+pub spec fn reaches<Action: Owned>(
+  kinds: Kinds,
+  regions: [Region<Action>],
+  position: Int,
+  kind: Kind,
+  id: HandlerId,
+) -> Bool {
+  is_handler_of(regions, id)
+    and covers(regions[id.region], position)
+    and catcher(kinds, regions[id.region], kind) == id.handler
+    and not is_caught_inside(kinds, regions, id.region, position, kind)
+}
+
+pub spec fn is_reachable<Action: Owned>(
+  kinds: Kinds,
+  regions: [Region<Action>],
+  id: HandlerId,
+) -> Bool {
+  any position: Int {
+    any kind: Kind { reaches(kinds, regions, position, kind, id) }
+  }
 }

@@ -3,8 +3,11 @@
 // Whatever catches a kind also catches the kinds below it. So if any signal reaches a handler, then
 // one of the handler's own kind does, and that's the only kind that has to be tried.
 
-import ./kinds { Kind, Kinds }
-import ./nesting { Span, nest, opens_before }
+import ./kinds { Kind, Kinds, descent_is_transitive }
+import ./nesting { Span, are_spans_of, is_in_order, is_nested, nest, opens_before }
+import ./outward {
+  catcher, covers, is_acceptable, is_caught_inside, is_handler_of, is_nearer, is_reachable, reaches,
+}
 import ./regions { HandlerId, Refusal, Region }
 
 // Why a handler is never reached: its region has no positions, or the given handler of the same
@@ -28,10 +31,18 @@ Unreachable is Shown {
 
 pub fn find_unreachable<Action: Owned>(kinds: Kinds, regions: [Region<Action>]) -> List<Unreachable>
     fails Refusal {
+  claim succeeds == is_acceptable(kinds, regions)
+  claim if fails Refusal(refusal) { refusal.is_true_of(kinds, regions) }
+  claim if succeeds { are_exact_up_to(kinds, regions, result, regions.size, 0) }
+
   nesting = nest(kinds, regions)
   var found = List<Unreachable>()
   for index, region in regions {
+    invariant are_exact_up_to(kinds, regions, found, index, 0)
+
     for handler in 0..region.handlers.size {
+      invariant are_exact_up_to(kinds, regions, found, index, handler)
+
       id = HandlerId { region: index, handler }
       if why_unreachable(kinds, regions, nesting.spans, id) is some(reason) {
         found.push(Unreachable { id, reason })
@@ -48,15 +59,33 @@ fn why_unreachable<Action: Owned>(
   spans: [Span],
   id: HandlerId,
 ) -> Reason? {
+  proved require is_handler_of(regions, id) and is_acceptable(kinds, regions)
+  proved require are_spans_of(spans, regions)
+    and is_in_order(spans)
+    and is_nested(spans, spans.size)
+  claim (result is none) == is_reachable(kinds, regions, id)
+
   region = regions[id.region]
   kind = region.handlers[id.handler].kind
+  prove every position: Int {
+    every signal: Kind {
+      if reaches(kinds, regions, position, signal, id) {
+        reaches(kinds, regions, position, kind, id)
+      }
+    }
+  } by {
+    own_kind_reaches(kinds, regions, position, signal, id)
+  }
+
   if region.start == region.end { return :empty_region }
   if region.first_catcher(kinds, kind) is some(first) and first < id.handler {
     return :earlier_handler(first)
   }
 
   span = Span { start: region.start, end: region.end, region: id.region }
-  if first_uncaught(kinds, regions, spans, span, kind) < span.end { none } else { :inner_regions }
+  open_position = first_uncaught(kinds, regions, spans, span, kind)
+  prove if open_position < span.end { reaches(kinds, regions, open_position, kind, id) }
+  if open_position < span.end { none } else { :inner_regions }
 }
 
 // Returns the first position in a span where no region inside it catches the kind, or else its end.
@@ -67,8 +96,38 @@ fn first_uncaught<Action: Owned>(
   outer: Span,
   kind: Kind,
 ) -> Int {
+  proved require are_spans_of(spans, regions)
+    and is_in_order(spans)
+    and is_nested(spans, spans.size)
+  proved require spans.has(outer)
+  claim result >= outer.start
+  claim every earlier in outer.start..result {
+    is_caught_inside(kinds, regions, outer.region, earlier, kind)
+  }
+
+  claim if result < outer.end {
+    not is_caught_inside(kinds, regions, outer.region, result, kind)
+  }
+
   var position = outer.start, next = spans.partition_point(span => not opens_before(outer, span))
   while position < outer.end and next < spans.size and spans[next].start <= position {
+    invariant position >= outer.start and 0 <= next <= spans.size
+    invariant every earlier in outer.start..position {
+      is_caught_inside(kinds, regions, outer.region, earlier, kind)
+    }
+
+    invariant every i in next..spans.size {
+      opens_before(outer, spans[i]) and position <= spans[i].start
+    }
+
+    invariant every i in 0..next {
+      if opens_before(outer, spans[i]) and position < spans[i].end {
+        catcher(kinds, regions[spans[i].region], kind) is none
+      }
+    }
+
+    decreases spans.size - next
+
     inner = spans[next]
     next += 1
     if regions[inner.region].first_catcher(kinds, kind) is not none {
@@ -80,4 +139,39 @@ fn first_uncaught<Action: Owned>(
   }
 
   position
+}
+
+// The reports name just the unreachable ones of the handlers that come before a given one.
+pub spec fn are_exact_up_to<Action: Owned>(
+  kinds: Kinds,
+  regions: [Region<Action>],
+  reports: [Unreachable],
+  region: Int,
+  handler: Int,
+) -> Bool {
+  every id: HandlerId {
+    reports.any(report => report.id == id)
+      == (is_handler_of(regions, id)
+        and (id.region < region or (id.region == region and id.handler < handler))
+        and not is_reachable(kinds, regions, id))
+  }
+}
+
+proof fn own_kind_reaches<Action: Owned>(
+  kinds: Kinds,
+  regions: [Region<Action>],
+  position: Int,
+  signal: Kind,
+  id: HandlerId,
+) {
+  require reaches(kinds, regions, position, signal, id)
+
+  spec kind = regions[id.region].handlers[id.handler].kind
+  claim reaches(kinds, regions, position, kind, id)
+
+  prove every wider: Kind {
+    if kinds.descends(kind, wider) { kinds.descends(signal, wider) }
+  } by {
+    descent_is_transitive(kinds, signal, kind, wider)
+  }
 }
