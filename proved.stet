@@ -1,8 +1,13 @@
 // The package's promises, stated about the calls that a user makes. This file is only here for its
 // proofs, and users can't import it.
 import ./chains { running_is_searching }
-import ./handlers { Kind, Kinds, Outcome, Region, compile }
-import ./outward { around, is_acceptable, search_outward }
+import ./handlers {
+  HandlerId, Kind, Kinds, Outcome, Region, Unreachable, compile, unreachable_handlers,
+}
+import ./outward {
+  around, catcher, covers, is_acceptable, is_caught_inside, is_nearer, reaches, search_outward,
+  search_path,
+}
 
 // The table gives the same answer as searching outward through the original regions.
 pub fn compile_and_look_up(
@@ -19,4 +24,134 @@ pub fn compile_and_look_up(
 
   proof running_is_searching(kinds, regions, around(regions, regions.size, position), kind)
   compile(kinds, regions).lookup(position, kind)
+}
+
+// The laws below say what must never go wrong, without going by how the search works.
+
+// A signal is never dropped while a handler for it is around, and never given to a handler that's
+// for another kind or another place, or that was reported as unreachable.
+pub fn handler_is_fit(
+  kinds: Kinds,
+  regions: [Region<Int>],
+  position: Int,
+  kind: Kind,
+) -> (Int?, List<Unreachable>) {
+  claim if succeeds {
+    (result.0 is none) == every region in regions {
+      if region.start <= position < region.end {
+        not region.handlers.any(handler => kinds.descends(kind, handler.kind))
+      }
+    }
+  }
+
+  claim if succeeds and result.0 is some(action) {
+    any id: HandlerId {
+      regions.get(id.region) is some(region)
+        and region.handlers.get(id.handler) is some(handler)
+        and handler.action == action
+        and region.start <= position < region.end
+        and kinds.descends(kind, handler.kind)
+        and not result.1.any(report => report.id == id)
+    }
+  }
+
+  spec path = around(regions, regions.size, position)
+  proof search_stops_at_first_catcher(kinds, regions, path, kind)
+  prove if path.find_where(index => catcher(kinds, regions[index], kind) is not none) is some(at) {
+    catcher(kinds, regions[path[at]], kind) is some(handler)
+      and reaches(kinds, regions, position, kind, HandlerId { region: path[at], handler })
+  }
+
+  (
+    compile_and_look_up(kinds, regions, position, kind).handler,
+    unreachable_handlers(kinds, regions),
+  )
+}
+
+// Two regions may have equal cleanups, so to tell them apart, each cleanup here is its region's
+// number.
+pub fn cleanups_are_exact(
+  kinds: Kinds,
+  regions: [Region<Int>],
+  position: Int,
+  kind: Kind,
+) -> List<Int> {
+  proved require every index, region in regions {
+    region.cleanup is none or region.cleanup == index
+  }
+
+  // A cleanup is listed exactly when the signal starts in its region, and gets out of it uncaught.
+  claim if succeeds {
+    every index: Int {
+      result.has(index)
+        == (regions.get(index) is some(region)
+          and region.cleanup is not none
+          and covers(region, position)
+          and catcher(kinds, region, kind) is none
+          and not is_caught_inside(kinds, regions, index, position, kind))
+    }
+  }
+
+  // None is listed twice, and each one's region lies inside those of all that follow.
+  claim if succeeds {
+    every j in 0..result.size {
+      every i in 0..j {
+        result[i] != result[j]
+          and regions[result[j]].start <= regions[result[i]].start
+          and regions[result[i]].end <= regions[result[j]].end
+      }
+    }
+  }
+
+  proof search_lists_the_regions_left(kinds, regions, around(regions, regions.size, position), kind)
+  compile_and_look_up(kinds, regions, position, kind).cleanups
+}
+
+proof fn search_stops_at_first_catcher(
+  kinds: Kinds,
+  regions: [Region<Int>],
+  path: [Int],
+  kind: Kind,
+) {
+  require every index in path { 0 <= index < regions.size }
+  decreases path.size
+
+  spec found = search_path(kinds, regions, path, kind).handler
+  claim if path.find_where(index => catcher(kinds, regions[index], kind) is not none) is some(at) {
+    catcher(kinds, regions[path[at]], kind) is some(handler)
+      and found == regions[path[at]].handlers[handler].action
+  } else {
+    found is none
+  }
+
+  if path.size > 0 {
+    search_stops_at_first_catcher(kinds, regions, path[1..], kind)
+  }
+}
+
+proof fn search_lists_the_regions_left(
+  kinds: Kinds,
+  regions: [Region<Int>],
+  path: [Int],
+  kind: Kind,
+) {
+  require every index, region in regions { region.cleanup is none or region.cleanup == index }
+  require every index in path { 0 <= index < regions.size }
+  require path.strictly_sorted((a, b) => is_nearer(regions, a, b))
+  decreases path.size
+
+  spec cleanups = search_path(kinds, regions, path, kind).cleanups
+  claim cleanups.strictly_sorted((a, b) => is_nearer(regions, a, b))
+  claim every index: Int {
+    cleanups.has(index)
+      == (path.has(index) and regions[index].cleanup is not none and every inner in path {
+        if inner == index or is_nearer(regions, inner, index) {
+          catcher(kinds, regions[inner], kind) is none
+        }
+      })
+  }
+
+  if path.size > 0 {
+    search_lists_the_regions_left(kinds, regions, path[1..], kind)
+  }
 }
