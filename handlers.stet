@@ -3,6 +3,8 @@
 
 pub module
 
+must only panic explicitly
+
 import ./chains
 import ./kinds as hierarchy
 import ./nesting { Piece, are_sorted, lineage_is_the_way_out, nest, span_at }
@@ -45,6 +47,7 @@ pub type Table<Action: Owned> {
 // Flattens regions, which may be in any order. Of two with the same range, the later is inside.
 pub fn compile<Action: Owned + Key + Copy>(kinds: Kinds, regions: [Region<Action>]) -> Table<Action>
     fails Refusal {
+  claim terminates
   claim succeeds == is_acceptable(kinds, regions)
   claim if fails input.Refusal(refusal) { refusal.is_true_of(kinds, regions) }
   claim if succeeds { result.is_table_of(kinds, regions) }
@@ -110,6 +113,7 @@ fn rows_of(pieces: [Piece], span_chains: [chains.Chain]) -> List<Row> {
 pub fn Table.lookup<Action: Owned + Copy>(self, position: Int, kind: Kind) -> Outcome<Action>
     fails KindError {
   spec answer = chains.run(@kinds, @steps_at(position), kind)
+  claim terminates
   claim succeeds == @kinds.has(kind)
   claim if succeeds {
     identical(result.cleanups, answer.cleanups) and identical(result.handler, answer.handler)
@@ -136,6 +140,7 @@ pub fn unreachable_handlers<Action: Owned>(
   kinds: Kinds,
   regions: [Region<Action>],
 ) -> List<Unreachable> fails Refusal {
+  claim terminates
   claim succeeds == is_acceptable(kinds, regions)
   claim if fails input.Refusal(refusal) { refusal.is_true_of(kinds, regions) }
   claim if succeeds {
