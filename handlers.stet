@@ -3,8 +3,6 @@
 
 pub module
 
-must only panic explicitly
-
 import ./chains
 import ./kinds as hierarchy
 import ./nesting { Piece, are_sorted, lineage_is_the_way_out, nest, span_at }
@@ -48,6 +46,7 @@ pub type Table<Action: Owned> {
 pub fn compile<Action: Owned + Key + Copy>(kinds: Kinds, regions: [Region<Action>]) -> Table<Action>
     fails Refusal {
   claim terminates
+  claim never panics
   claim succeeds == is_acceptable(kinds, regions)
   claim if fails input.Refusal(refusal) { refusal.is_true_of(kinds, regions) }
   claim if succeeds { result.is_table_of(kinds, regions) }
@@ -114,6 +113,7 @@ pub fn Table.lookup<Action: Owned + Copy>(self, position: Int, kind: Kind) -> Ou
     fails KindError {
   spec answer = chains.run(@kinds, @steps_at(position), kind)
   claim terminates
+  claim never panics
   claim succeeds == @kinds.has(kind)
   claim if succeeds {
     identical(result.cleanups, answer.cleanups) and identical(result.handler, answer.handler)
@@ -141,6 +141,7 @@ pub fn unreachable_handlers<Action: Owned>(
   regions: [Region<Action>],
 ) -> List<Unreachable> fails Refusal {
   claim terminates
+  claim never panics
   claim succeeds == is_acceptable(kinds, regions)
   claim if fails input.Refusal(refusal) { refusal.is_true_of(kinds, regions) }
   claim if succeeds {
