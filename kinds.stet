@@ -41,10 +41,14 @@ pub fn Kinds.new() -> Kinds {
 pub fn Kinds.add(edit self, name: Str, parent: Kind = any_kind) -> Kind fails KindError {
   claim fails == (not (old self).has(parent) or (old self).find(name) is not none)
   claim if fails { identical(self, old self) }
-  claim if succeeds { not (old self).has(result) and @parent_of(result) == parent }
-  claim every kind: Kind {
-    if (old self).has(kind) {
-      @has(kind) and @parent_of(kind) == (old self).parent_of(kind)
+  claim if succeeds {
+    @has(result) and not (old self).has(result) and @parent_of(result) == parent
+  }
+
+  claim if succeeds {
+    every kind: Kind {
+      kind == result
+        or (@has(kind) == (old self).has(kind) and @parent_of(kind) == (old self).parent_of(kind))
     }
   }
 

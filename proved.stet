@@ -10,12 +10,12 @@ import ./outward {
 }
 
 // The table gives the same answer as searching outward through the original regions.
-pub fn compile_and_look_up(
+pub fn compile_and_look_up<Action: Owned + Key + Copy>(
   kinds: Kinds,
-  regions: [Region<Int>],
+  regions: [Region<Action>],
   position: Int,
   kind: Kind,
-) -> Outcome<Int> {
+) -> Outcome<Action> {
   spec answer = search_outward(kinds, regions, position, kind)
   claim succeeds == (is_acceptable(kinds, regions) and kinds.has(kind))
   claim if succeeds {
@@ -24,6 +24,18 @@ pub fn compile_and_look_up(
 
   proof running_is_searching(kinds, regions, around(regions, regions.size, position), kind)
   compile(kinds, regions).lookup(position, kind)
+}
+
+// Generic code is proved for the types that it's given. The laws below give it Int, and this Text.
+pub fn with_text_actions(
+  kinds: Kinds,
+  regions: [Region<Text>],
+  position: Int,
+  kind: Kind,
+) -> (Outcome<Text>, List<Unreachable>) {
+  claim never panics
+
+  (compile_and_look_up(kinds, regions, position, kind), unreachable_handlers(kinds, regions))
 }
 
 // The laws below say what must never go wrong, without going by how the search works.
