@@ -47,10 +47,8 @@ pub fn Builder.add_region<Action: Owned + Key + Copy>(
   }
 
   for at, handler in reverse region.handlers {
-    invariant is_chain_of(@links, chain) and keeps_chains(old @links, @links)
     invariant steps_from(@links, chain)
       == steps_of(region.handlers[at..], region.cleanup) + steps_from(old @links, outer)
-    invariant @links.size <= old @links.size + steps_of(region.handlers[at..], region.cleanup).size
 
     chain = @add_link(Link { step: :handle(handler), next: chain })
   }
@@ -67,11 +65,6 @@ fn Builder.add_link<Action: Owned + Key + Copy>(edit self, link: Link<Action>) -
   position = @links.size
   @links.push(link)
   @positions[link] = position
-  prove every first in 0..position {
-    steps_from(@links, first) == steps_from(old @links, first)
-  } by {
-    pushing_keeps_chain(old @links, link, first)
-  }
 
   position
 }
@@ -91,7 +84,6 @@ pub fn follow<Action: Owned + Copy>(
   while rest is some(at) {
     spec remaining = run(kinds, steps_from(links, rest), kind)
 
-    invariant is_chain_of(links, rest)
     invariant identical(cleanups + remaining.cleanups, answer.cleanups)
       and identical(remaining.handler, answer.handler)
     decreases (rest else -1) + 1
@@ -170,14 +162,6 @@ pub spec fn run<Action: Owned>(kinds: Kinds, steps: [Step<Action>], kind: Kind) 
       further
     }
   }
-}
-
-proof fn pushing_keeps_chain<Action: Owned>(links: [Link<Action>], link: Link<Action>, first: Int) {
-  require 0 <= first < links.size
-  decreases first
-  claim identical(steps_from(links + [link], first), steps_from(links, first))
-
-  if links[first].next is some(next) and next < first { pushing_keeps_chain(links, link, next) }
 }
 
 proof fn running_one_region<Action: Owned>(

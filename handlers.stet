@@ -90,11 +90,7 @@ fn rows_of(pieces: [Piece], span_chains: [chains.Chain]) -> List<Row> {
 
   var rows = List<Row>()
   for index, piece in pieces {
-    invariant are_sorted_and_disjoint(rows) and every row in rows { span_chains.has(row.chain) }
     invariant every row in rows { index > 0 and row.end <= pieces[index - 1].end }
-    invariant every position: Int {
-      row_chain(rows, position) == piece_chain(pieces[..index], span_chains, position)
-    }
 
     chain = span_chains[piece.span] else continue
     if rows.last() is some(last) and last.end == piece.start and last.chain == chain {

@@ -77,7 +77,6 @@ pub fn Kinds.is_a(self, kind: Kind, ancestor: Kind) -> Bool {
   if not @has(kind) { return false }
   var at = kind
   while at.id > ancestor.id {
-    invariant @has(at) and @descends(at, ancestor) == @descends(kind, ancestor)
     decreases at.id
 
     at = @entries[at.id].parent

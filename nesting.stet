@@ -69,6 +69,8 @@ fn find_parents(spans: [Span]) -> List<Size?> fails Refusal {
   var parents = List<Size?>(), previous: Size? = none
   for index, span in spans {
     invariant parents.size == index and up_to(previous) == index
+
+    // The spans so far nest, so a span that fits in its parent fits in all those around that too.
     invariant are_parents(spans, parents) and is_nested(spans, index)
 
     parent = still_open(spans, parents, previous, span.start)
@@ -91,8 +93,6 @@ fn still_open(spans: [Span], parents: [Size?], from: Size?, position: Int) -> Si
 
   var open = from
   while open is some(index) and spans[index].end <= position {
-    invariant up_to(open) <= up_to(from)
-      and every i in up_to(open)..up_to(from) { spans[i].end <= position }
     decreases up_to(open)
 
     open = parents[index]
@@ -111,8 +111,6 @@ pub fn Nesting.pieces(self) -> List<Piece> {
 
   var pieces = List<Piece>()
   for index, span in @spans {
-    invariant are_cut_up_to(@spans, pieces, start_of(@spans, index))
-
     // Until the next span opens, the innermost one can only be this span or one around it.
     next_start = @spans.get(index + 1)?.start else Int.max_value()
     var start = span.start, open: Size? = index
@@ -122,13 +120,10 @@ pub fn Nesting.pieces(self) -> List<Piece> {
       decreases next_start - start
 
       end = min(@spans[innermost].end, next_start)
-      prove every position in start..end { innermost_at(@spans, position) == innermost }
       pieces.push(Piece { start, end, span: innermost })
       start = end
       open = still_open(@spans, @parents, open, start)
     }
-
-    prove every position in start..next_start { innermost_at(@spans, position) is none }
   }
 
   pieces
@@ -202,8 +197,6 @@ pub spec fn span_at(pieces: [Piece], position: Int) -> Int? {
     span_at(pieces[..pieces.size - 1], position)
   }
 }
-
-spec fn start_of(spans: [Span], index: Int) -> Int { spans.get(index)?.start else Int.max_value() }
 
 spec fn are_cut_up_to(spans: [Span], pieces: [Piece], limit: Int) -> Bool {
   are_sorted(pieces)

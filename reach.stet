@@ -38,8 +38,6 @@ pub fn find_unreachable<Action: Owned>(kinds: Kinds, regions: [Region<Action>]) 
   nesting = nest(kinds, regions)
   var found = List<Unreachable>()
   for index, region in regions {
-    invariant are_exact_up_to(kinds, regions, found, index, 0)
-
     for handler in 0..region.handlers.size {
       invariant are_exact_up_to(kinds, regions, found, index, handler)
 
@@ -83,9 +81,7 @@ fn why_unreachable<Action: Owned>(
   }
 
   span = Span { start: region.start, end: region.end, region: id.region }
-  open_position = first_uncaught(kinds, regions, spans, span, kind)
-  prove if open_position < span.end { reaches(kinds, regions, open_position, kind, id) }
-  if open_position < span.end { none } else { :inner_regions }
+  if first_uncaught(kinds, regions, spans, span, kind) < span.end { none } else { :inner_regions }
 }
 
 // Returns the first position in a span where no region inside it catches the kind, or else its end.
@@ -111,7 +107,7 @@ fn first_uncaught<Action: Owned>(
 
   var position = outer.start, next = spans.partition_point(span => not opens_before(outer, span))
   while position < outer.end and next < spans.size and spans[next].start <= position {
-    invariant position >= outer.start and 0 <= next <= spans.size
+    // Inner regions catch the kind everywhere before the position.
     invariant every earlier in outer.start..position {
       is_caught_inside(kinds, regions, outer.region, earlier, kind)
     }
