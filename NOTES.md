@@ -19,3 +19,14 @@
 5. A handler is reported as unreachable exactly when no signal can reach it, so I can safely delete
    what's reported.
 6. The rows are sorted and disjoint, and the table stays small: nesting never copies a chain.
+
+## Other rules
+- If regions have several faults, the refusal names one. Backward ranges and unknown kinds come
+  first, in the order of the list, and then overlaps, from left to right.
+- A refusal for an overlap names the region that starts first, and then the other.
+- An empty region overlaps nothing, but its handlers' kinds are still checked, and its handlers are
+  reported as unreachable.
+- Two nested regions with equal cleanups each have theirs listed, so that value appears twice.
+- Unreachable handlers are listed in the order that they were given. They don't stop a compile, and
+  they stay in the table's chains.
+- Names of kinds are compared exactly, so "io" and "IO" are different kinds.
