@@ -27,9 +27,14 @@ pub type Kinds { entries: List<Entry>, by_name: Map<Text, Kind> }
   // A parent is older than its children, so there are no cycles.
   claim @entries.size > 0 and every id in 1..@entries.size { @entries[id].parent.id < id }
 
+  // The index has each kind under its own name, and nothing else.
+  claim every id, entry in @entries { @by_name.get(entry.name) is some(kind) and kind.id == id }
+  claim every name, kind in @by_name { kind.id < @entries.size and @entries[kind.id].name == name }
+
 // Returns a hierarchy that has only any_kind.
 pub fn Kinds.new() -> Kinds {
   claim every kind: Kind { result.has(kind) == (kind == any_kind) }
+  claim result.name_of(any_kind) == "any"
 
   Kinds {
     entries: [Entry { name: "any", parent: any_kind }],
@@ -40,6 +45,13 @@ pub fn Kinds.new() -> Kinds {
 // Adds a kind directly below its parent.
 pub fn Kinds.add(edit self, name: Str, parent: Kind = any_kind) -> Kind fails KindError {
   claim fails == (not (old self).has(parent) or (old self).find(name) is not none)
+  claim if fails KindError(error) {
+    match error {
+      :unknown_kind(kind) => kind == parent and not @has(parent)
+      :duplicate_name(taken) => taken == name and @has(parent)
+    }
+  }
+
   claim if fails { identical(self, old self) }
   claim if succeeds {
     @has(result) and not (old self).has(result) and @parent_of(result) == parent
@@ -52,6 +64,13 @@ pub fn Kinds.add(edit self, name: Str, parent: Kind = any_kind) -> Kind fails Ki
     }
   }
 
+  // The name and the new kind lead to each other, and the other names and kinds are left alone.
+  claim if succeeds { @find(name) == result and @name_of(result) == name }
+  claim every other: Text { other == name or @find(other) == (old self).find(other) }
+  claim every kind: Kind {
+    if (old self).has(kind) { @name_of(kind) == (old self).name_of(kind) }
+  }
+
   if not @has(parent) { fail :unknown_kind(parent) }
   if @by_name.has(name) { fail :duplicate_name(name) }
   kind = Kind { id: @entries.size }
@@ -62,9 +81,16 @@ pub fn Kinds.add(edit self, name: Str, parent: Kind = any_kind) -> Kind fails Ki
 
 pub fn Kinds.has(self, kind: Kind) -> Bool { kind.id < @entries.size }
 
-pub fn Kinds.find(self, name: Str) -> Kind? { @by_name.get(name) }
+pub fn Kinds.find(self, name: Str) -> Kind? {
+  claim every kind: Kind { (result == kind) == (@name_of(kind) == name) }
+
+  @by_name.get(name)
+}
 
 pub fn Kinds.name(self, kind: Kind) -> Str fails KindError {
+  claim succeeds == @has(kind)
+  claim if succeeds { @name_of(kind) == result and @find(result) == kind }
+
   if not @has(kind) { fail :unknown_kind(kind) }
   @entries[kind.id].name
 }
@@ -83,6 +109,10 @@ pub fn Kinds.is_a(self, kind: Kind, ancestor: Kind) -> Bool {
   }
 
   at == ancestor
+}
+
+pub spec fn Kinds.name_of(self, kind: Kind) -> Text? {
+  if @has(kind) { @entries[kind.id].name } else { none }
 }
 
 pub spec fn Kinds.parent_of(self, kind: Kind) -> Kind? {

@@ -35,3 +35,26 @@ test "errors say what's wrong" {
   expect "{KindError.duplicate_name("io")}" == `there is already a kind named "io"`
   expect "{KindError.unknown_kind(Kind { id: 7 })}" == "kind 7 isn't in this hierarchy"
 }
+
+// With so few names, a list of calls often repeats one.
+const names: List<Text> = ["any", "io", "IO", "io ", ""]
+
+type Pick = Int where 0 <= it <= 4
+
+test "find and name give back what add was given" (calls: List<(Pick, Pick)>) {
+  var kinds = Kinds.new(), added: List<(Text, Kind)> = [("any", any_kind)]
+  for (name_pick, parent_pick) in calls {
+    (name, parent) = (names[name_pick], added[parent_pick % added.size].1)
+    if added.any(pair => pair.0 == name) {
+      expect kinds.add(name, parent) fails :duplicate_name(_)
+    } else {
+      added.push((name, kinds.add(name, parent)))
+    }
+
+    for known in names {
+      expect kinds.find(known) == added.first_where(pair => pair.0 == known)?.1
+    }
+
+    for (known, kind) in added { expect kinds.name(kind) == known }
+  }
+}
