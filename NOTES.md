@@ -15,6 +15,7 @@
 2. The cleanup of each region that a signal leaves is listed once, innermost first, and no other
    cleanup is listed.
 3. A handler only gets signals of its own kind, or of a kind below it, from inside its own region.
+   A kind from another hierarchy is never taken for a different kind that has its number.
 4. Regions that partly overlap are refused, and regions that nest properly never are.
 5. A handler is reported as unreachable exactly when no signal can reach it, so I can safely delete
    what's reported.

@@ -36,7 +36,7 @@ key. demo/main.stet is a longer program, which also prints its table.
 | `kinds.add(name, parent)` | Adds a kind, by default below the root. It fails if the name is taken. |
 | `kinds.find(name)`, `kinds.name(kind)`, `kinds.is_a(kind, ancestor)` | Read the hierarchy. |
 | `compile(kinds, regions)` | Returns a `Table`, or fails with a `Refusal` that names the regions at fault. |
-| `flat.lookup(position, kind)` | Returns the `cleanups` to run in order, and then the `handler`, or none. It fails for a kind that was added after compiling. |
+| `flat.lookup(position, kind)` | Returns the `cleanups` to run in order, and then the `handler`, or none. It fails for a kind that the hierarchy didn't have when the table was compiled. |
 | `flat.rows`, `flat.links` | The table itself, to print or to emit. A row points to its chain's first link, and each link to the next. |
 | `unreachable_handlers(kinds, regions)` | Lists each handler that no signal can reach, and why. |
 
@@ -49,8 +49,9 @@ key. demo/main.stet is a longer program, which also prints its table.
   the region that catches the signal isn't left. If nothing catches it, every region is left.
 - Regions are refused if two partly overlap, if one ends before it starts, or if a handler's kind
   isn't in the hierarchy.
-- A `Kind` is a number in the hierarchy that it came from. In another one that's large enough, it
-  silently means the kind with that number, so don't mix hierarchies.
+- A kind from another hierarchy is refused as unknown, unless this one has the same kind: one with
+  the same number and name, below kinds with the same names. So `any_kind` works everywhere, and a
+  hierarchy that's copied, or built again by the same calls, accepts the original's kinds.
 
 ## Size and speed
 For n regions, a table has at most 2n rows, and at most one link for each handler and cleanup. Chains

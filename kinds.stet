@@ -1,13 +1,16 @@
 // The hierarchy of the kinds that a signal can have.
 
-// Refers to a kind in a Kinds. Nothing ties it to one hierarchy, so use it only with the one that
-// it came from. The id counts up from 0, in the order that the kinds were added.
-pub type Kind { pub readonly id: Size }
+import siphash { siphash13 }
+
+// Refers to a kind in a Kinds. The id counts up from 0, in the order that the kinds were added. The
+// stamp is a hash of the names that lead to it from the root, so that another hierarchy doesn't
+// mistake it for its own kind with that id.
+pub type Kind { pub readonly id: Size, stamp: u64 }
 
 Kind is Equal
 
 // The root of every hierarchy, whose name is "any". A handler for it catches every signal.
-pub const any_kind = Kind { id: 0 }
+pub const any_kind = Kind { id: 0, stamp: 0 }
 
 pub type KindError = duplicate_name(Text) | unknown_kind(Kind)
 
@@ -20,16 +23,31 @@ KindError is Shown {
   }
 }
 
+// The key is fixed, so that hierarchies which are built alike have the same kinds. A stamp guards
+// against a mix-up, and not against someone who searches for names that collide.
+fn stamp_of(parent: Kind, name: Str) -> u64 { siphash13([0; 16], parent.stamp, name.bytes) }
+
 // The root is its own parent.
-type Entry { name: Text, parent: Kind }
+type Entry { kind: Kind, name: Text, parent: Kind }
 
 pub type Kinds { entries: List<Entry>, by_name: Map<Text, Kind> }
+  claim @entries.size > 0 and @entries[0].kind == any_kind
+  claim every id, entry in @entries { entry.kind.id == id }
+
   // A parent is older than its children, so there are no cycles.
-  claim @entries.size > 0 and every id in 1..@entries.size { @entries[id].parent.id < id }
+  claim every id in 1..@entries.size {
+    @entries[id].parent.id < id and @entries[@entries[id].parent.id].kind == @entries[id].parent
+  }
+
+  claim every id in 1..@entries.size {
+    @entries[id].kind.stamp == stamp_of(@entries[id].parent, @entries[id].name)
+  }
 
   // The index has each kind under its own name, and nothing else.
-  claim every id, entry in @entries { @by_name.get(entry.name) is some(kind) and kind.id == id }
-  claim every name, kind in @by_name { kind.id < @entries.size and @entries[kind.id].name == name }
+  claim every entry in @entries { @by_name.get(entry.name) == entry.kind }
+  claim every name, kind in @by_name {
+    @entries.get(kind.id) is some(entry) and entry.kind == kind and entry.name == name
+  }
 
 // Returns a hierarchy that has only any_kind.
 pub fn Kinds.new() -> Kinds {
@@ -37,7 +55,7 @@ pub fn Kinds.new() -> Kinds {
   claim result.name_of(any_kind) == "any"
 
   Kinds {
-    entries: [Entry { name: "any", parent: any_kind }],
+    entries: [Entry { kind: any_kind, name: "any", parent: any_kind }],
     by_name: Map.of_pairs([("any", any_kind)]),
   }
 }
@@ -73,13 +91,15 @@ pub fn Kinds.add(edit self, name: Str, parent: Kind = any_kind) -> Kind fails Ki
 
   if not @has(parent) { fail :unknown_kind(parent) }
   if @by_name.has(name) { fail :duplicate_name(name) }
-  kind = Kind { id: @entries.size }
-  @entries.push(Entry { name, parent })
+  kind = Kind { id: @entries.size, stamp: stamp_of(parent, name) }
+  @entries.push(Entry { kind, name, parent })
   @by_name[name] = kind
   kind
 }
 
-pub fn Kinds.has(self, kind: Kind) -> Bool { kind.id < @entries.size }
+pub fn Kinds.has(self, kind: Kind) -> Bool {
+  kind.id < @entries.size and @entries[kind.id].kind == kind
+}
 
 pub fn Kinds.find(self, name: Str) -> Kind? {
   claim every kind: Kind { (result == kind) == (@name_of(kind) == name) }
@@ -122,7 +142,7 @@ pub spec fn Kinds.parent_of(self, kind: Kind) -> Kind? {
 // Whether going from parent to parent, zero or more times, leads from the kind to the ancestor.
 pub spec fn Kinds.descends(self, kind: Kind, ancestor: Kind) -> Bool {
   decreases kind.id
-  claim if result { @has(kind) and ancestor.id <= kind.id }
+  claim if result { @has(kind) and @has(ancestor) and ancestor.id <= kind.id }
 
   if kind == ancestor { return @has(kind) }
   @parent_of(kind) is some(parent) and @descends(parent, ancestor)
@@ -136,4 +156,13 @@ pub proof fn descent_is_transitive(kinds: Kinds, low: Kind, middle: Kind, high: 
 
 pub proof fn any_kind_catches_all(kinds: Kinds, kind: Kind) {
   claim kinds.descends(kind, any_kind) == kinds.has(kind)
+}
+
+// A hierarchy only accepts a kind that has another name elsewhere, or a parent with another stamp,
+// if two hashes collide.
+pub proof fn shared_kinds_hash_alike(ours: Kinds, theirs: Kinds, kind: Kind) {
+  require ours.has(kind), theirs.has(kind), kind != any_kind
+  claim ours.parent_of(kind) is some(our_parent)
+    and theirs.parent_of(kind) is some(their_parent)
+    and stamp_of(our_parent, ours.name(kind)) == stamp_of(their_parent, theirs.name(kind))
 }

@@ -31,9 +31,20 @@ test "a kind from a larger hierarchy is unknown" {
   expect kinds.find("child") is none and not kinds.is_a(stranger, any_kind)
 }
 
+test "a kind from another hierarchy is unknown, even if this one has a kind with its number" {
+  var kinds = Kinds.new(), others = Kinds.new()
+  network = kinds.add("network")
+  parse = others.add("parse")
+  expect parse.id == network.id and parse != network and not kinds.has(parse)
+  expect kinds.add("child", parse) fails :unknown_kind(_)
+  expect kinds.name(parse) fails :unknown_kind(_)
+  expect not kinds.is_a(parse, network) and not kinds.is_a(network, parse)
+  expect not kinds.is_a(parse, any_kind)
+}
+
 test "errors say what's wrong" {
   expect "{KindError.duplicate_name("io")}" == `there is already a kind named "io"`
-  expect "{KindError.unknown_kind(Kind { id: 7 })}" == "kind 7 isn't in this hierarchy"
+  expect "{KindError.unknown_kind(Kind { id: 7, stamp: 0 })}" == "kind 7 isn't in this hierarchy"
 }
 
 // With so few names, a list of calls often repeats one.

@@ -1,0 +1,80 @@
+// What a table does with kinds that came from another hierarchy.
+import handlers { Handler, HandlerId, Kind, Kinds, Region, any_kind, compile, unreachable_handlers }
+
+fn catching(kind: Kind) -> List<Region<Text>> {
+  [Region { start: 0, end: 1, handlers: [Handler { kind, action: "retry" }] }]
+}
+
+test "a signal from another hierarchy never gets the handler for the kind with its number" {
+  var kinds = Kinds.new(), others = Kinds.new()
+  network = kinds.add("network")
+  parse = others.add("parse")
+  expect compile(kinds, catching(network)).lookup(0, parse) fails :unknown_kind(_)
+}
+
+test "a handler for a kind from another hierarchy is refused" {
+  var kinds = Kinds.new(), others = Kinds.new()
+  _ = kinds.add("network")
+  regions = catching(others.add("parse"))
+  expect compile(kinds, regions) fails :unknown_kind(HandlerId { region: 0, handler: 0 })
+  expect unreachable_handlers(kinds, regions) fails :unknown_kind(_)
+}
+
+test "a kind with the same number and name is refused if a kind above it differs" {
+  var kinds = Kinds.new(), others = Kinds.new()
+  network = kinds.add("network")
+  _ = kinds.add("timeout", kinds.add("read", network))
+  timeout = others.add("timeout", others.add("read", others.add("parse")))
+  expect compile(kinds, catching(network)).lookup(0, timeout) fails :unknown_kind(_)
+}
+
+test "copies of a hierarchy share just the kinds that they had before they parted" {
+  var kinds = Kinds.new()
+  network = kinds.add("network")
+  var others = copy kinds
+  _ = kinds.add("timeout", network)
+  parse = others.add("parse")
+  flat = compile(kinds, catching(network))
+  expect flat.lookup(0, others.find("network") else panic("it was copied")).handler == "retry"
+  expect flat.lookup(0, parse) fails :unknown_kind(_)
+}
+
+test "a hierarchy that's built again in the same way has the same kinds" {
+  var kinds = Kinds.new(), again = Kinds.new()
+  network = kinds.add("network")
+  _ = kinds.add("timeout", network)
+  timeout = again.add("timeout", again.add("network"))
+  expect compile(kinds, catching(network)).lookup(0, timeout).handler == "retry"
+}
+
+// Each kind of a small hierarchy, with the names that lead to it from the root.
+data Family { kinds: Kinds, paths: List<(Kind, List<Text>)> }
+
+// Joined without a break, some of these paths would look alike.
+const names: List<Text> = ["a", "b", "ab", ""]
+
+// Returns one of the 4^3 * 3! ways to try adding three kinds.
+fn family(number: Int) -> Family {
+  var built = Family { kinds: Kinds.new(), paths: [(any_kind, [])] }, rest = number
+  for step in 1..=3 {
+    name = names[rest % 4]
+    (parent, path) = built.paths[rest / 4 % step % built.paths.size]
+    rest /= 4 * step
+    if built.kinds.find(name) is none {
+      built.paths.push((built.kinds.add(name, parent), path + [name]))
+    }
+  }
+
+  built
+}
+
+test "two small hierarchies share a kind exactly when its number and its path are the same" {
+  families = List.filled_by(384, family)
+  for ours in families {
+    for theirs in families {
+      for (kind, path) in theirs.paths {
+        expect ours.kinds.has(kind) == (ours.paths.get(kind.id)?.1 == path)
+      }
+    }
+  }
+}
