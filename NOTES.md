@@ -23,7 +23,9 @@
 
 ## Other rules
 - If regions have several faults, the refusal names one. Backward ranges and unknown kinds come
-  first, in the order of the list, and then overlaps, from left to right.
+  first, in the order of the list, with a region's range before its handlers. Then come overlaps,
+  from left to right by where the shared positions begin. Of those that begin together, it names the
+  outermost region that starts there, and the innermost one that this sticks out of.
 - A refusal for an overlap names the region that starts first, and then the other.
 - An empty region overlaps nothing, but its handlers' kinds are still checked, and its handlers are
   reported as unreachable.

@@ -48,7 +48,10 @@ pub fn compile<Action: Owned + Key + Copy>(kinds: Kinds, regions: [Region<Action
   claim terminates
   claim never panics
   claim succeeds == is_acceptable(kinds, regions)
-  claim if fails input.Refusal(refusal) { refusal.is_true_of(kinds, regions) }
+  claim if fails input.Refusal(refusal) {
+    refusal.is_true_of(kinds, regions) and refusal.comes_first_in(kinds, regions)
+  }
+
   claim if succeeds { result.is_table_of(kinds, regions) }
 
   nesting = nest(kinds, regions)
@@ -139,7 +142,10 @@ pub fn unreachable_handlers<Action: Owned>(
   claim terminates
   claim never panics
   claim succeeds == is_acceptable(kinds, regions)
-  claim if fails input.Refusal(refusal) { refusal.is_true_of(kinds, regions) }
+  claim if fails input.Refusal(refusal) {
+    refusal.is_true_of(kinds, regions) and refusal.comes_first_in(kinds, regions)
+  }
+
   claim if succeeds {
     every id: HandlerId {
       result.any(report => report.id == id)

@@ -16,7 +16,10 @@ pub type Nesting { pub readonly spans: List<Span>, pub readonly parents: List<Si
 // Arranges the regions as a tree, or refuses them. Empty regions cover nothing, and are left out.
 pub fn nest<Action: Owned>(kinds: Kinds, regions: [Region<Action>]) -> Nesting fails Refusal {
   claim succeeds == is_acceptable(kinds, regions)
-  claim if fails Refusal(refusal) { refusal.is_true_of(kinds, regions) }
+  claim if fails Refusal(refusal) {
+    refusal.is_true_of(kinds, regions) and refusal.comes_first_in(kinds, regions)
+  }
+
   claim if succeeds { are_spans_of(result.spans, regions) }
 
   check_each(kinds, regions)
@@ -57,11 +60,11 @@ fn find_parents(spans: [Span]) -> List<Size?> fails Refusal {
   }
 
   claim if fails Refusal(refusal) {
-    refusal is :partial_overlap(a, b) and any first in spans {
-      any second in spans {
-        first.region == a
-          and second.region == b
-          and first.start < second.start < first.end < second.end
+    refusal is :partial_overlap(a, b) and any second in 0..spans.size {
+      any first in 0..second {
+        spans[first].region == a
+          and spans[second].region == b
+          and is_first_overlap(spans, first, second)
       }
     }
   }
@@ -171,6 +174,14 @@ pub spec fn is_last_open(spans: [Span], count: Int, position: Int, open: Size?) 
   up_to(open) <= count <= spans.size
     and (if open is some(index) { position < spans[index].end })
     and every i in up_to(open)..count { spans[i].end <= position }
+}
+
+// The spans before the second one nest, and it sticks out of the last of them that's still open.
+spec fn is_first_overlap(spans: [Span], first: Int, second: Int) -> Bool {
+  0 <= first < second < spans.size
+    and spans[first].start < spans[second].start < spans[first].end < spans[second].end
+    and is_nested(spans, second)
+    and every i in first + 1..second { spans[i].end <= spans[second].start }
 }
 
 pub spec fn are_parents(spans: [Span], parents: [Size?]) -> Bool {

@@ -13,14 +13,15 @@ pub spec fn crosses<Action: Owned>(first: Region<Action>, second: Region<Action>
   first.start < second.start < first.end < second.end
 }
 
+// Whether a region is right in itself, whatever the others are.
+pub spec fn is_sound<Action: Owned>(kinds: Kinds, region: Region<Action>) -> Bool {
+  region.start <= region.end and every handler in region.handlers { kinds.has(handler.kind) }
+}
+
 pub spec fn is_acceptable<Action: Owned>(kinds: Kinds, regions: [Region<Action>]) -> Bool {
-  (every region in regions { region.start <= region.end })
-    and (every region in regions {
-      every handler in region.handlers { kinds.has(handler.kind) }
-    })
-    and every a in 0..regions.size {
-      every b in 0..regions.size { not crosses(regions[a], regions[b]) }
-    }
+  (every region in regions { is_sound(kinds, region) }) and every a in 0..regions.size {
+    every b in 0..regions.size { not crosses(regions[a], regions[b]) }
+  }
 }
 
 // The search meets a narrower region before a wider one, and of two as wide, the later one first.

@@ -2,7 +2,7 @@
 // proofs, and users can't import it.
 import ./chains { running_is_searching }
 import ./handlers {
-  HandlerId, Kind, Kinds, Outcome, Region, Unreachable, compile, unreachable_handlers,
+  HandlerId, Kind, Kinds, Outcome, Refusal, Region, Unreachable, compile, unreachable_handlers,
 }
 import ./outward {
   around, catcher, covers, is_acceptable, is_caught_inside, is_nearer, reaches, search_outward,
@@ -166,4 +166,11 @@ proof fn search_lists_the_regions_left(
   if path.size > 0 {
     search_lists_the_regions_left(kinds, regions, path[1..], kind)
   }
+}
+
+// The order of faults leaves no choice, so a list of regions can only be refused in one way.
+pub proof fn one_refusal_comes_first(kinds: Kinds, regions: [Region<Int>], a: Refusal, b: Refusal) {
+  require a.is_true_of(kinds, regions), a.comes_first_in(kinds, regions)
+  require b.is_true_of(kinds, regions), b.comes_first_in(kinds, regions)
+  claim a == b
 }

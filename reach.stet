@@ -32,7 +32,10 @@ Unreachable is Shown {
 pub fn find_unreachable<Action: Owned>(kinds: Kinds, regions: [Region<Action>]) -> List<Unreachable>
     fails Refusal {
   claim succeeds == is_acceptable(kinds, regions)
-  claim if fails Refusal(refusal) { refusal.is_true_of(kinds, regions) }
+  claim if fails Refusal(refusal) {
+    refusal.is_true_of(kinds, regions) and refusal.comes_first_in(kinds, regions)
+  }
+
   claim if succeeds { are_exact_up_to(kinds, regions, result, regions.size, 0) }
 
   nesting = nest(kinds, regions)

@@ -1,7 +1,7 @@
 // The regions that a user supplies, and the reasons to refuse them.
 
 import ./kinds { Kind, Kinds }
-import ./outward { catcher, crosses }
+import ./outward { catcher, crosses, is_nearer, is_sound }
 
 // Catches signals of its kind, and of every kind below that. The action is the user's own value,
 // such as a step's name or an address to jump to.
@@ -55,13 +55,46 @@ pub spec fn Refusal.is_true_of<Action: Owned>(
   }
 }
 
+// Whether no other fault comes before the one that a refusal names. Faults of single regions come
+// first, in the order of the list. Then overlaps go by where they begin, which is where their
+// second region starts. A tie goes to the outermost second region, and then to the innermost first
+// one.
+pub spec fn Refusal.comes_first_in<Action: Owned>(
+  self,
+  kinds: Kinds,
+  regions: [Region<Action>],
+) -> Bool {
+  require @is_true_of(kinds, regions)
+
+  match self {
+    :backward(index) => every earlier in 0..index { is_sound(kinds, regions[earlier]) }
+    :unknown_kind(id) => (every earlier in 0..id.region { is_sound(kinds, regions[earlier]) })
+      and regions[id.region].start <= regions[id.region].end
+      and every earlier in 0..id.handler { kinds.has(regions[id.region].handlers[earlier].kind) }
+    :partial_overlap(a, b) => (every region in regions { is_sound(kinds, region) })
+      and every c in 0..regions.size {
+        every d in 0..regions.size {
+          if crosses(regions[c], regions[d]) {
+            if d == b {
+              c == a or is_nearer(regions, a, c)
+            } else {
+              regions[b].start < regions[d].start
+                or (regions[b].start == regions[d].start and is_nearer(regions, d, b))
+            }
+          }
+        }
+      }
+  }
+}
+
 // Refuses the first region that's wrong in itself, whatever the others are.
 pub fn check_each<Action: Owned>(kinds: Kinds, regions: [Region<Action>]) fails Refusal {
-  claim if fails Refusal(refusal) { refusal.is_true_of(kinds, regions) }
+  claim if fails Refusal(refusal) {
+    refusal.is_true_of(kinds, regions) and refusal.comes_first_in(kinds, regions)
+  }
+
   claim if succeeds {
-    every region in regions {
-      region.start <= region.end and every handler in region.handlers { kinds.has(handler.kind) }
-    }
+    every region in regions { is_sound(kinds, region) }
   }
 
   for index, region in regions {
