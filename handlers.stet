@@ -153,6 +153,11 @@ pub fn unreachable_handlers<Action: Owned>(
     }
   }
 
+  claim if succeeds { reach.are_in_given_order(result) }
+  claim if succeeds {
+    every report in result { report.is_true_of(kinds, regions) }
+  }
+
   reach.find_unreachable(kinds, regions)
 }
 

@@ -29,6 +29,28 @@ Unreachable is Shown {
   }
 }
 
+// Whether a report's reason is true of its handler, and no reason that goes before it is.
+pub spec fn Unreachable.is_true_of<Action: Owned>(
+  self,
+  kinds: Kinds,
+  regions: [Region<Action>],
+) -> Bool {
+  if not is_handler_of(regions, @id) { return false }
+  region = regions[@id.region]
+  kind = region.handlers[@id.handler].kind
+  match @reason {
+    :empty_region => region.start == region.end
+    :earlier_handler(earlier) => region.start < region.end
+      and earlier < @id.handler
+      and catcher(kinds, region, kind) == earlier
+    :inner_regions => region.start < region.end
+      and catcher(kinds, region, kind) == @id.handler
+      and every position in region.start..region.end {
+        is_caught_inside(kinds, regions, @id.region, position, kind)
+      }
+  }
+}
+
 pub fn find_unreachable<Action: Owned>(kinds: Kinds, regions: [Region<Action>]) -> List<Unreachable>
     fails Refusal {
   claim succeeds == is_acceptable(kinds, regions)
@@ -37,12 +59,18 @@ pub fn find_unreachable<Action: Owned>(kinds: Kinds, regions: [Region<Action>]) 
   }
 
   claim if succeeds { are_exact_up_to(kinds, regions, result, regions.size, 0) }
+  claim if succeeds {
+    are_in_given_order(result) and every report in result { report.is_true_of(kinds, regions) }
+  }
 
   nesting = nest(kinds, regions)
   var found = List<Unreachable>()
   for index, region in regions {
     for handler in 0..region.handlers.size {
       invariant are_exact_up_to(kinds, regions, found, index, handler)
+      invariant are_in_given_order(found) and every report in found {
+        report.is_true_of(kinds, regions) and is_before(report.id, index, handler)
+      }
 
       id = HandlerId { region: index, handler }
       if why_unreachable(kinds, regions, nesting.spans, id) is some(reason) {
@@ -65,6 +93,7 @@ fn why_unreachable<Action: Owned>(
     and is_in_order(spans)
     and is_nested(spans, spans.size)
   claim (result is none) == is_reachable(kinds, regions, id)
+  claim if result is some(reason) { Unreachable { id, reason }.is_true_of(kinds, regions) }
 
   region = regions[id.region]
   kind = region.handlers[id.handler].kind
@@ -140,6 +169,19 @@ fn first_uncaught<Action: Owned>(
   position
 }
 
+spec fn is_before(id: HandlerId, region: Int, handler: Int) -> Bool {
+  id.region < region or (id.region == region and id.handler < handler)
+}
+
+// The reports go by region and then by handler, so none is repeated.
+pub spec fn are_in_given_order(reports: [Unreachable]) -> Bool {
+  every j in 0..reports.size {
+    every i in 0..j {
+      is_before(reports[i].id, reports[j].id.region, reports[j].id.handler)
+    }
+  }
+}
+
 // The reports name just the unreachable ones of the handlers that come before a given one.
 pub spec fn are_exact_up_to<Action: Owned>(
   kinds: Kinds,
@@ -151,7 +193,7 @@ pub spec fn are_exact_up_to<Action: Owned>(
   every id: HandlerId {
     reports.any(report => report.id == id)
       == (is_handler_of(regions, id)
-        and (id.region < region or (id.region == region and id.handler < handler))
+        and is_before(id, region, handler)
         and not is_reachable(kinds, regions, id))
   }
 }

@@ -1,6 +1,6 @@
 import handlers { HandlerId, compile, unreachable_handlers }
 
-import ./model { Plan, build, search }
+import ./model { Plan, build, search, why_hidden }
 
 test "the table agrees with searching outward" (plan: Plan) {
   world = build(plan)
@@ -45,6 +45,13 @@ test "a handler is reported exactly when no search ends at it" (plan: Plan) {
   }
 
   expect unreachable_handlers(world.kinds, world.regions).map(report => report.id) == expected
+}
+
+test "each report gives the first reason that applies" (plan: Plan) {
+  world = build(plan)
+  for report in unreachable_handlers(world.kinds, world.regions) {
+    expect report.reason == why_hidden(world, report.id)
+  }
 }
 
 test "deleting all the reported handlers changes no answer" (plan: Plan) {

@@ -1,6 +1,6 @@
 // A slow, plain search of the original regions, written from the spec, and small worlds to try it
 // in. It calls none of the package's logic, and keeps its own copy of the hierarchy.
-import handlers { Handler, HandlerId, Kind, Kinds, Outcome, Region, any_kind }
+import handlers { Handler, HandlerId, Kind, Kinds, Outcome, Reason, Region, any_kind }
 
 pub type Position = Int where 0 <= it <= 8
 type KindNumber = Int where 0 <= it <= 4
@@ -79,4 +79,16 @@ pub fn search(world: World, position: Int, kind: Kind) -> (Outcome<Int>, Handler
   }
 
   (Outcome { cleanups, handler: none }, none)
+}
+
+// Says why a handler is never reached, given that it isn't.
+pub fn why_hidden(world: World, id: HandlerId) -> Reason {
+  region = world.regions[id.region]
+  if region.start == region.end { return :empty_region }
+  above = lineage(world, region.handlers[id.handler].kind.id)
+  for at, earlier in region.handlers[..id.handler] {
+    if above.has(earlier.kind.id) { return :earlier_handler(at) }
+  }
+
+  :inner_regions
 }

@@ -49,6 +49,21 @@ test "one position that inner regions miss is enough to reach a handler" {
   expect reports(Kinds.new(), regions).all(((region, _, _)) => region != 0)
 }
 
+test "of several reasons, an empty region comes first, and then an earlier handler" {
+  twice = [any_kind, any_kind]
+  expect reports(Kinds.new(), [
+    catching(0, 4, twice),
+    catching(0, 4, [any_kind]),
+    catching(2, 2, twice),
+  ])
+    == [
+      (0, 0, :inner_regions),
+      (0, 1, :earlier_handler(0)),
+      (2, 0, :empty_region),
+      (2, 1, :empty_region),
+    ]
+}
+
 test "each reason is put in words" {
   regions = [
     catching(0, 4, [any_kind]),
