@@ -1,6 +1,7 @@
 // The package's promises, stated about the calls that a user makes. This file is only here for its
 // proofs, and users can't import it.
 import ./chains { running_is_searching }
+import ./deletion { is_trimmed, trimming_keeps_the_answer }
 import ./handlers {
   HandlerId, Kind, Kinds, Outcome, Refusal, Region, Unreachable, compile, unreachable_handlers,
 }
@@ -117,6 +118,29 @@ pub fn cleanups_are_exact(
 
   proof search_lists_the_regions_left(kinds, regions, around(regions, regions.size, position), kind)
   compile_and_look_up(kinds, regions, position, kind).cleanups
+}
+
+// Deleting all the reported handlers, or any of them, changes no answer and causes no refusal.
+pub fn deleting_reports_is_safe(
+  kinds: Kinds,
+  regions: [Region<Int>],
+  deleted: [HandlerId],
+  trimmed: [Region<Int>],
+  position: Int,
+  kind: Kind,
+) -> (List<Unreachable>, Outcome<Int>, Outcome<Int>) {
+  proved require is_trimmed(regions, deleted, trimmed)
+  claim succeeds == (is_acceptable(kinds, regions) and kinds.has(kind))
+  claim if succeeds and deleted.all(id => result.0.any(report => report.id == id)) {
+    result.1 == result.2
+  }
+
+  proof trimming_keeps_the_answer(kinds, regions, deleted, trimmed, position, kind)
+  (
+    unreachable_handlers(kinds, regions),
+    compile_and_look_up(kinds, regions, position, kind),
+    compile_and_look_up(kinds, trimmed, position, kind),
+  )
 }
 
 proof fn search_stops_at_first_catcher(
