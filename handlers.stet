@@ -5,7 +5,7 @@ pub module
 
 import ./chains
 import ./kinds as hierarchy
-import ./nesting { Piece, are_sorted, lineage_is_the_way_out, nest, span_at }
+import ./nesting { Piece, are_sorted, lineage_is_the_way_out, nest, span_at, steps_in }
 import ./outward { around, is_acceptable, is_handler_of, is_reachable }
 import ./reach
 import ./regions as input
@@ -54,11 +54,19 @@ pub fn compile<Action: Owned + Key + Copy>(kinds: Kinds, regions: [Region<Action
 
   claim if succeeds { result.is_table_of(kinds, regions) }
 
+  // However deep the nesting is, no handler or cleanup is stored twice.
+  claim if succeeds {
+    result.links.size <= regions.sum(region => region.step_count())
+  }
+
+  claim if succeeds { result.rows.size <= 2 * regions.size }
+
   nesting = nest(kinds, regions)
   var builder = chains.Builder<Action>.new(), span_chains = List<chains.Chain>()
   for index, span in nesting.spans {
     invariant span_chains.size == index
       and every chain in span_chains { chains.is_chain_of(builder.links, chain) }
+    invariant builder.links.size <= steps_in(nesting.spans[..index], regions)
     invariant every done in 0..index {
       identical(
         chains.steps_from(builder.links, span_chains[done]),
@@ -87,6 +95,7 @@ pub fn compile<Action: Owned + Key + Copy>(kinds: Kinds, regions: [Region<Action
 fn rows_of(pieces: [Piece], span_chains: [chains.Chain]) -> List<Row> {
   proved require are_sorted(pieces) and every piece in pieces { piece.span < span_chains.size }
   claim are_sorted_and_disjoint(result) and every row in result { span_chains.has(row.chain) }
+  claim result.size <= pieces.size
   claim every position: Int {
     row_chain(result, position) == piece_chain(pieces, span_chains, position)
   }

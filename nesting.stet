@@ -20,7 +20,9 @@ pub fn nest<Action: Owned>(kinds: Kinds, regions: [Region<Action>]) -> Nesting f
     refusal.is_true_of(kinds, regions) and refusal.comes_first_in(kinds, regions)
   }
 
-  claim if succeeds { are_spans_of(result.spans, regions) }
+  claim if succeeds {
+    are_spans_of(result.spans, regions) and are_no_larger(result.spans, regions)
+  }
 
   check_each(kinds, regions)
   spans = sorted_spans(regions)
@@ -35,11 +37,13 @@ pub fn opens_before(a: Span, b: Span) -> Bool {
 }
 
 fn sorted_spans<Action: Owned>(regions: [Region<Action>]) -> List<Span> {
-  claim is_in_order(result) and are_spans_of(result, regions)
+  claim is_in_order(result) and are_spans_of(result, regions) and are_no_larger(result, regions)
 
   var spans = List<Span>()
   for index, region in regions {
     invariant are_spans_of(spans, regions[..index])
+    invariant spans.size <= index
+      and steps_in(spans, regions) <= regions[..index].sum(given => given.step_count())
     invariant every j in 0..spans.size {
       every i in 0..j { spans[i].region < spans[j].region }
     }
@@ -110,23 +114,31 @@ pub data Piece { start: Int, end: Int, span: Size }
 // Cuts the covered positions into sorted, disjoint pieces.
 pub fn Nesting.pieces(self) -> List<Piece> {
   claim are_sorted(result) and every piece in result { piece.span < @spans.size }
+  claim result.size <= 2 * @spans.size
   claim every position: Int { span_at(result, position) == innermost_at(@spans, position) }
 
   var pieces = List<Piece>()
   for index, span in @spans {
+    // Each piece ends where a span ends, or where the next one opens.
+    invariant pieces.size <= index + ended_by(@spans, @spans.get(index)?.start else Int.max_value())
+
     // Until the next span opens, the innermost one can only be this span or one around it.
     next_start = @spans.get(index + 1)?.start else Int.max_value()
     var start = span.start, open: Size? = index
     while start < next_start and open is some(innermost) {
       invariant span.start <= start <= next_start and are_cut_up_to(@spans, pieces, start)
       invariant is_last_open(@spans, index + 1, start, open)
+      invariant pieces.size <= index + ended_by(@spans, start) + Int(start == next_start)
       decreases next_start - start
 
       end = min(@spans[innermost].end, next_start)
+      proof more_end_later(@spans, start, end)
       pieces.push(Piece { start, end, span: innermost })
       start = end
       open = still_open(@spans, @parents, open, start)
     }
+
+    proof more_end_later(@spans, start, next_start)
   }
 
   pieces
@@ -147,6 +159,16 @@ pub spec fn are_spans_of<Action: Owned>(spans: [Span], regions: [Region<Action>]
         any span in spans { span.region == index }
       }
     }
+}
+
+// There are no more spans than regions, and they have no more handlers and cleanups in all.
+pub spec fn are_no_larger<Action: Owned>(spans: [Span], regions: [Region<Action>]) -> Bool {
+  spans.size <= regions.size
+    and steps_in(spans, regions) <= regions.sum(region => region.step_count())
+}
+
+pub spec fn steps_in<Action: Owned>(spans: [Span], regions: [Region<Action>]) -> Int {
+  spans.sum(span => if span.region < regions.size { regions[span.region].step_count() } else { 0 })
 }
 
 pub spec fn is_in_order(spans: [Span]) -> Bool {
@@ -216,6 +238,14 @@ spec fn are_cut_up_to(spans: [Span], pieces: [Piece], limit: Int) -> Bool {
       span_at(pieces, position)
         == if position < limit { innermost_at(spans, position) } else { none }
     }
+}
+
+spec fn ended_by(spans: [Span], position: Int) -> Int { spans.count(span => span.end <= position) }
+
+proof fn more_end_later(spans: [Span], earlier: Int, later: Int) {
+  require earlier <= later
+  claim ended_by(spans, earlier) + Int(spans.any(span => earlier < span.end <= later))
+    <= ended_by(spans, later)
 }
 
 // The regions of a span and of each span around it, going from parent to parent.

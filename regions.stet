@@ -23,6 +23,9 @@ pub fn Region.first_catcher(self, kinds: Kinds, kind: Kind) -> Size? {
   @handlers.find_where(handler => kinds.is_a(kind, handler.kind))
 }
 
+// How many handlers and cleanups a region has.
+pub spec fn Region.step_count(self) -> Int { @handlers.size + Int(@cleanup is not none) }
+
 // A handler's position in its region's list, and that region's position in the user's list.
 pub data HandlerId { region: Size, handler: Size }
 
