@@ -22,6 +22,7 @@ pub type Builder<Action: Owned + Key> {
 }
   claim lead_backward(@links)
   claim every link, position in @positions { position < @links.size and @links[position] == link }
+  claim every position, link in @links { @positions.get(link) == position }
 
 pub fn Builder.new() -> Builder<Action> {
   claim result.links.is_empty()
@@ -113,6 +114,12 @@ pub spec fn lead_backward<Action: Owned>(links: [Link<Action>]) -> Bool {
   }
 }
 
+pub spec fn are_distinct<Action: Owned>(links: [Link<Action>]) -> Bool {
+  every j in 0..links.size {
+    every i in 0..j { not identical(links[i], links[j]) }
+  }
+}
+
 pub spec fn steps_from<Action: Owned>(links: [Link<Action>], chain: Int?) -> [Step<Action>] {
   decreases (chain else -1) + 1
 
@@ -161,6 +168,17 @@ pub spec fn run<Action: Owned>(kinds: Kinds, steps: [Step<Action>], kind: Kind) 
     } else {
       further
     }
+  }
+}
+
+// If no link is stored twice, then neither is any chain.
+pub proof fn equal_chains_are_one<Action: Owned>(links: [Link<Action>], a: Chain, b: Chain) {
+  require lead_backward(links), are_distinct(links), is_chain_of(links, a), is_chain_of(links, b)
+  decreases (a else -1) + 1
+  claim if identical(steps_from(links, a), steps_from(links, b)) { a == b }
+
+  if a is some(first) and b is some(second) {
+    equal_chains_are_one(links, links[first].next, links[second].next)
   }
 }
 

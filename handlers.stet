@@ -41,6 +41,7 @@ pub type Table<Action: Owned> {
 }
   claim are_sorted_and_disjoint(@rows)
   claim chains.lead_backward(@links) and every row in @rows { row.chain < @links.size }
+  claim chains.are_distinct(@links) and are_joined(@rows)
 
 // Flattens regions, which may be in any order. Of two with the same range, the later is inside.
 pub fn compile<Action: Owned + Key + Copy>(kinds: Kinds, regions: [Region<Action>]) -> Table<Action>
@@ -95,7 +96,7 @@ pub fn compile<Action: Owned + Key + Copy>(kinds: Kinds, regions: [Region<Action
 fn rows_of(pieces: [Piece], span_chains: [chains.Chain]) -> List<Row> {
   proved require are_sorted(pieces) and every piece in pieces { piece.span < span_chains.size }
   claim are_sorted_and_disjoint(result) and every row in result { span_chains.has(row.chain) }
-  claim result.size <= pieces.size
+  claim result.size <= pieces.size and are_joined(result)
   claim every position: Int {
     row_chain(result, position) == piece_chain(pieces, span_chains, position)
   }
@@ -175,6 +176,13 @@ pub fn unreachable_handlers<Action: Owned>(
 pub spec fn are_sorted_and_disjoint(rows: [Row]) -> Bool {
   (every row in rows { row.start < row.end }) and every j in 0..rows.size {
     every i in 0..j { rows[i].end <= rows[j].start }
+  }
+}
+
+// No two rows that touch could be one row.
+pub spec fn are_joined(rows: [Row]) -> Bool {
+  every i in 1..rows.size {
+    rows[i - 1].end != rows[i].start or rows[i - 1].chain != rows[i].chain
   }
 }
 

@@ -1,9 +1,10 @@
 // The package's promises, stated about the calls that a user makes. This file is only here for its
 // proofs, and users can't import it.
-import ./chains { running_is_searching }
+import ./chains { equal_chains_are_one, running_is_searching, steps_from }
 import ./deletion { is_trimmed, trimming_keeps_the_answer }
 import ./handlers {
-  HandlerId, Kind, Kinds, Outcome, Refusal, Region, Unreachable, compile, unreachable_handlers,
+  HandlerId, Kind, Kinds, Outcome, Refusal, Region, Table, Unreachable, compile,
+  unreachable_handlers,
 }
 import ./outward {
   around, catcher, covers, is_acceptable, is_caught_inside, is_nearer, reaches, search_outward,
@@ -190,6 +191,15 @@ proof fn search_lists_the_regions_left(
   if path.size > 0 {
     search_lists_the_regions_left(kinds, regions, path[1..], kind)
   }
+}
+
+// In any table, chains with the same steps start at the same link. That goes for the rest of a
+// chain from any of its links too, so chains that end alike share their ends.
+pub proof fn equal_chains_are_shared(flat: Table<Int>, a: Size, b: Size) {
+  require a < flat.links.size, b < flat.links.size
+  claim if steps_from(flat.links, a) == steps_from(flat.links, b) { a == b }
+
+  equal_chains_are_one(flat.links, a, b)
 }
 
 // The order of faults leaves no choice, so a list of regions can only be refused in one way.
