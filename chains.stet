@@ -48,6 +48,7 @@ pub fn Builder.add_region<Action: Owned + Key + Copy>(
   }
 
   for at, handler in reverse region.handlers {
+    // The chain is built from its end, so it has the steps from here on.
     invariant steps_from(@links, chain)
       == steps_of(region.handlers[at..], region.cleanup) + steps_from(old @links, outer)
 

@@ -103,6 +103,7 @@ fn rows_of(pieces: [Piece], span_chains: [chains.Chain]) -> List<Row> {
 
   var rows = List<Row>()
   for index, piece in pieces {
+    // The rows so far end before this piece starts, so they stay sorted.
     invariant every row in rows { index > 0 and row.end <= pieces[index - 1].end }
 
     chain = span_chains[piece.span] else continue

@@ -137,8 +137,6 @@ pub fn Nesting.pieces(self) -> List<Piece> {
       start = end
       open = still_open(@spans, @parents, open, start)
     }
-
-    proof more_end_later(@spans, start, next_start)
   }
 
   pieces
