@@ -8,6 +8,9 @@
 - **Which is the inner of two regions with the same range?** We take the one that's listed later.
 - **Can a kind that has subkinds be signaled itself?** We take it that it can. So a handler for it
   is still reachable when each of its subkinds is caught earlier.
+- **When do two hierarchies have the same kind?** We take it that they do when its number, its name
+  and the names above it are all the same, so a copied or rebuilt hierarchy works with the
+  original's tables. The same names added in another order get other numbers, and are refused.
 
 ## Rules that must always hold
 1. The table gives the same answer as searching outward through my regions, for every position and

@@ -65,23 +65,53 @@ kind, so it's quadratic in the worst case: 30,000 nested regions with the same s
 kind each take 0.8 s.
 
 ## What's proved
-outward.stet defines the outward search, and proved.stet states the laws about lookups.
+outward.stet defines the outward search, and proved.stet states the laws that span several calls.
+
+**Lookups**
 - A lookup in a compiled table gives the same cleanups and handler as searching outward through the
-  original regions, for every position and kind.
+  original regions, for every position and every kind in its hierarchy. It fails for any other kind.
 - The cleanups are those of just the regions being left, once each, innermost first. (To tell them
-  apart, this law gives each region its own number as its cleanup.)
+  apart, this law gives each region its own number as its cleanup.) †
 - The handler is for the signal's kind or one above it, in a region around the position. There is
-  none only if no such handler exists.
+  none only if no such handler exists. †
+
+**Refusals**
 - Regions are refused exactly in the three cases above, and a refusal names a real fault.
-- The rows are sorted and disjoint.
-- A handler is reported as unreachable exactly when no search, for any position and kind, ends at it.
-- Compiling, looking up and finding unreachable handlers always end, and never panic, unless memory
-  runs out.
+- Of several faults, it names the first in the order that NOTES.md gives. That order leaves no
+  choice, so `compile` and `unreachable_handlers` name the same one. †
 
-The proofs are checked for Int actions, and all but the second and third for Text too. The code only
-copies, compares and hashes actions.
+**The table**
+- The rows are sorted and disjoint, and two that touch have different chains.
+- There are at most two rows for each region, and no more links than handlers and cleanups.
+- Chains with the same steps start at the same link, so chains that end alike share their ends. †
 
-These are only tested: the bounds on a table's size and the sharing of links and rows, the order of
-the reports and the reasons that they give, that deleting the reported handlers changes no answer,
-finding kinds by name, and the wording of messages. The tests also compare the package with a plain
-search on generated regions, and run it on a million regions.
+**Unreachable handlers**
+- A handler is reported exactly when no search, for any position and kind, ends at it.
+- Each is reported once, in the order given, with the first reason that's true of it: its region is
+  empty, an earlier handler there is the first to catch its kind, or inner regions catch that kind
+  at every position.
+- Deleting all the reported handlers, or any of them, leaves regions that compile and that give the
+  same answer to every lookup. deletion.stet says what deleting means. †
+
+**Kinds**
+- `add` makes one new kind below the given parent, and fails only for a taken name or an unknown
+  parent. `find` and `name` then give back what it was given. Every other name still finds what it
+  did, and every other kind keeps its name and parent.
+- `is_a` is true exactly when going from parent to parent leads from the one kind to the other.
+
+Compiling, looking up and finding unreachable handlers always end, and never panic, unless memory
+runs out.
+
+### Where the proofs stop
+- They're checked for Int actions, and all but those marked † for Text too. The code only copies,
+  compares and hashes actions.
+- A `Kind` is a number and a 64-bit hash of the names that lead to it from the root. Each call checks
+  both against its hierarchy, and it's proved that a kind which doesn't match is refused. That
+  different names give different hashes is only tested, on small hierarchies, and can't always hold.
+  So a kind from another hierarchy has about one chance in 2^64 of passing for the kind with its
+  number, and someone who chooses the names could search for such a pair.
+- Nothing is proved about time, or about the memory that a call uses while it runs.
+
+These are also only tested: the wording of messages, which error `lookup` and `name` fail with, and
+that nothing is reported once the reported handlers are all deleted. The tests also compare the
+package with a plain search on generated regions, and run it on a million regions.

@@ -55,7 +55,7 @@ pub fn compile<Action: Owned + Key + Copy>(kinds: Kinds, regions: [Region<Action
 
   claim if succeeds { result.is_table_of(kinds, regions) }
 
-  // However deep the nesting is, no handler or cleanup is stored twice.
+  // However deep the nesting is, the table only grows with the size of the input.
   claim if succeeds {
     result.links.size <= regions.sum(region => region.step_count())
   }
