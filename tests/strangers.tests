@@ -28,6 +28,15 @@ test "a kind with the same number and name is refused if a kind above it differs
   expect compile(kinds, catching(network)).lookup(0, timeout) fails :unknown_kind(_)
 }
 
+// A search of a few seconds found these two names, whose 64-bit SipHash-1-3 is the same.
+test "names that were chosen to collide are still different kinds" {
+  var kinds = Kinds.new(), others = Kinds.new()
+  ours = kinds.add("aeianlclngobkcka")
+  theirs = others.add("kflabnndjmjkfelo")
+  expect compile(kinds, catching(ours)).lookup(0, theirs) fails :unknown_kind(_)
+  expect compile(kinds, catching(theirs)) fails :unknown_kind(_)
+}
+
 test "copies of a hierarchy share just the kinds that they had before they parted" {
   var kinds = Kinds.new()
   network = kinds.add("network")
