@@ -105,11 +105,10 @@ runs out.
 ### Where the proofs stop
 - They're checked for Int actions, and all but those marked † for Text too. The code only copies,
   compares and hashes actions.
-- A `Kind` is a number and a 64-bit hash of the names that lead to it from the root. Each call checks
-  both against its hierarchy, and it's proved that a kind which doesn't match is refused. That
-  different names give different hashes is only tested, on small hierarchies, and can't always hold.
-  So a kind from another hierarchy has about one chance in 2^64 of passing for the kind with its
-  number, and someone who chooses the names could search for such a pair.
+- A `Kind` is a number and a 128-bit hash, by SHA-256, of the names that lead to it from the root.
+  Each call checks both against its hierarchy, and it's proved that a kind which doesn't match is
+  refused. That different names give different hashes is only tested, and can't always hold. But
+  someone who chooses the names would have to try about 2^64 of them to find two with one hash.
 - Nothing is proved about time, or about the memory that a call uses while it runs.
 
 These are also only tested: the wording of messages, which error `lookup` and `name` fail with, and

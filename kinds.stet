@@ -1,16 +1,17 @@
 // The hierarchy of the kinds that a signal can have.
 
-import siphash { siphash13 }
+import arrays
+import sha256 { Sha256 }
 
 // Refers to a kind in a Kinds. The id counts up from 0, in the order that the kinds were added. The
 // stamp is a hash of the names that lead to it from the root, so that another hierarchy doesn't
 // mistake it for its own kind with that id.
-pub type Kind { pub readonly id: Size, stamp: u64 }
+pub type Kind { pub readonly id: Size, stamp: Stamp }
 
 Kind is Equal
 
 // The root of every hierarchy, whose name is "any". A handler for it catches every signal.
-pub const any_kind = Kind { id: 0, stamp: 0 }
+pub const any_kind = Kind { id: 0, stamp: [0; 16] }
 
 pub type KindError = duplicate_name(Text) | unknown_kind(Kind)
 
@@ -23,9 +24,16 @@ KindError is Shown {
   }
 }
 
-// The key is fixed, so that hierarchies which are built alike have the same kinds. A stamp guards
-// against a mix-up, and not against someone who searches for names that collide.
-fn stamp_of(parent: Kind, name: Str) -> u64 { siphash13([0; 16], parent.stamp, name.bytes) }
+// The first half of a SHA-256. It has no secret key, since hierarchies that are built alike have to
+// have the same kinds, so only its size stops a search for names that collide.
+type Stamp = [u8; 16]
+
+fn stamp_of(parent: Kind, name: Str) -> Stamp {
+  var hash = Sha256.new()
+  hash.add(parent.stamp)
+  digest = hash.digest_with(name.bytes)
+  arrays.filled_by(at => digest[at])
+}
 
 // The root is its own parent.
 type Entry { kind: Kind, name: Text, parent: Kind }
