@@ -1,6 +1,6 @@
 // Compiles a small table for each of many functions, as a virtual machine does, and checks that
-// they fit in memory together although their hierarchy is large.
-import handlers { Handler, Kinds, Region, Table }
+// they fit in memory together, whatever the shape of their hierarchy and the size of its names.
+import handlers { Handler, Kind, Kinds, Region, Table }
 import tasks
 
 const kind_count = 2000
@@ -9,13 +9,20 @@ const table_count = 2000
 // The memory that a table may take for each kind in its hierarchy, in bytes.
 const allowance = 32
 
-data WrongAnswer {}
+// How many kinds are directly below each, and how long a name is.
+data Shape { fan_out: Int, name_size: Size }
+
+data WrongAnswer { shape: Shape }
 
 // Returns how many of the tables give the right answer.
-fn compile_all() -> Int {
+fn compile_all(shape: Shape) -> Int {
   var kinds = Kinds.new(), tables = List<Table<Int>>()
   error = kinds.add("error")
-  all = List.filled_by(kind_count, n => kinds.add("app.errors.Kind{n}", error))
+  var all: List<Kind> = [error]
+  for n in 1..kind_count {
+    all.push(kinds.add("{n}".pad_start(shape.name_size), all[(n - 1) / shape.fan_out]))
+  }
+
   for action in 0..table_count {
     regions = [Region<Int> { start: 0, end: 9, handlers: [Handler { kind: error, action }] }]
     tables.push(handlers.compile(kinds, regions))
@@ -31,5 +38,11 @@ fn compile_all() -> Int {
 
 fn main() {
   limits = tasks.Limits { memory: table_count * kind_count * allowance }
-  if tasks.isolated(limits: limits, () => compile_all()) != table_count { fail WrongAnswer {} }
+  for fan_out in [1, 2, kind_count] {
+    for name_size in [Size(0), 20, 1000] {
+      shape = Shape { fan_out, name_size }
+      right = tasks.isolated(limits: limits, () => compile_all(shape))
+      if right != table_count { fail WrongAnswer { shape } }
+    }
+  }
 }
