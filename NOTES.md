@@ -11,6 +11,9 @@
 - **When do two hierarchies have the same kind?** We take it that they do when its number, its name
   and the names above it are all the same, so a copied or rebuilt hierarchy works with the
   original's tables. The same names added in another order get other numbers, and are refused.
+- **Should tables share their hierarchy?** Each has its own copy, of 24 bytes a kind, so 10,000
+  tables over 2,000 kinds take 460 MB. If they shared it through a `Frozen`, a `Kinds` or a `Table`
+  could no longer be a `const`. If `lookup` took the hierarchy, every caller would have to change.
 
 ## Rules that must always hold
 1. The table gives the same answer as searching outward through my regions, for every position and

@@ -57,6 +57,10 @@ key. demo/main.stet is a longer program, which also prints its table.
 For n regions, a table has at most 2n rows, and at most one link for each handler and cleanup. Chains
 that end with the same steps share those links, and neighbors with the same chain share a row.
 
+A table also keeps 24 bytes for each kind in its hierarchy, which compiling has to copy. So if you
+have thousands of kinds and thousands of functions, give each function its own range of positions,
+and compile them into one table.
+
 Compiling takes O(n log n) time plus a hash lookup for each handler and cleanup, which is about 0.6 s
 for a million regions. A lookup is a binary search and a walk along one chain, or about 0.4 µs in
 that table when the first handler catches. Each handler on the way costs a walk up the hierarchy.

@@ -1,6 +1,6 @@
 // Chains of handlers and cleanups, stored so that equal tails are shared.
 
-import ./kinds { Kind, Kinds }
+import ./kinds { Ancestry, Kind, Kinds }
 import ./outward { Answer, catcher, search_path }
 import ./regions { Handler, Region }
 
@@ -73,7 +73,7 @@ fn Builder.add_link<Action: Owned + Key + Copy>(edit self, link: Link<Action>) -
 
 // Follows a chain up to the first handler that catches the kind.
 pub fn follow<Action: Owned + Copy>(
-  kinds: Kinds,
+  kinds: Ancestry,
   links: [Link<Action>],
   chain: Chain,
   kind: Kind,
@@ -157,7 +157,11 @@ pub spec fn steps_along<Action: Owned>(regions: [Region<Action>], path: [Int]) -
   steps_of(region.handlers, region.cleanup) + steps_along(regions, path[1..])
 }
 
-pub spec fn run<Action: Owned>(kinds: Kinds, steps: [Step<Action>], kind: Kind) -> Answer<Action> {
+pub spec fn run<Action: Owned>(
+  kinds: Ancestry,
+  steps: [Step<Action>],
+  kind: Kind,
+) -> Answer<Action> {
   decreases steps.size
 
   step = steps.first() else return Answer { cleanups: [], handler: none }
@@ -184,7 +188,7 @@ pub proof fn equal_chains_are_one<Action: Owned>(links: [Link<Action>], a: Chain
 }
 
 proof fn running_one_region<Action: Owned>(
-  kinds: Kinds,
+  kinds: Ancestry,
   handlers: [Handler<Action>],
   cleanup: Action?,
   rest: [Step<Action>],
@@ -219,14 +223,14 @@ pub proof fn running_is_searching<Action: Owned>(
   require every index in path { 0 <= index < regions.size }
   decreases path.size
   claim identical(
-    run(kinds, steps_along(regions, path), kind),
+    run(kinds.ancestry, steps_along(regions, path), kind),
     search_path(kinds, regions, path, kind),
   )
 
   if path.first() is some(index) {
     running_is_searching(kinds, regions, path[1..], kind)
     running_one_region(
-      kinds,
+      kinds.ancestry,
       regions[index].handlers,
       regions[index].cleanup,
       steps_along(regions, path[1..]),

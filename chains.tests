@@ -16,10 +16,12 @@ test "a chain tries a region's handlers in order, and cleans up before it goes o
   parse = kinds.add("parse")
   outer = builder.add_region(region([(parse, 1)], 10), none)
   inner = builder.add_region(region([(timeout, 2), (io, 3)], 20), outer)
-  expect follow(kinds, builder.links, inner, timeout) == Outcome { cleanups: [], handler: 2 }
-  expect follow(kinds, builder.links, inner, io) == Outcome { cleanups: [], handler: 3 }
-  expect follow(kinds, builder.links, inner, parse) == Outcome { cleanups: [20], handler: 1 }
-  expect follow(kinds, builder.links, inner, any_kind)
+  expect follow(kinds.ancestry, builder.links, inner, timeout)
+    == Outcome { cleanups: [], handler: 2 }
+  expect follow(kinds.ancestry, builder.links, inner, io) == Outcome { cleanups: [], handler: 3 }
+  expect follow(kinds.ancestry, builder.links, inner, parse)
+    == Outcome { cleanups: [20], handler: 1 }
+  expect follow(kinds.ancestry, builder.links, inner, any_kind)
     == Outcome { cleanups: [20, 10], handler: none }
 }
 
@@ -41,5 +43,5 @@ test "nested regions with equal cleanups each keep theirs" {
   var builder = Builder<Int>.new()
   outer = builder.add_region(region([], 10), none)
   inner = builder.add_region(region([], 10), outer)
-  expect follow(Kinds.new(), builder.links, inner, any_kind).cleanups == [10, 10]
+  expect follow(Kinds.new().ancestry, builder.links, inner, any_kind).cleanups == [10, 10]
 }

@@ -35,7 +35,7 @@ pub data Row { start: Int, end: Int, chain: Size }
 
 // The rows are sorted and disjoint. A position with no handler or cleanup around it has no row.
 pub type Table<Action: Owned> {
-  kinds: Kinds,
+  kinds: hierarchy.Ancestry,
   pub readonly rows: List<Row>,
   pub readonly links: List<Link<Action>>,
 }
@@ -89,7 +89,7 @@ pub fn compile<Action: Owned + Key + Copy>(kinds: Kinds, regions: [Region<Action
     lineage_is_the_way_out(nesting, regions, position)
   }
 
-  Table { kinds, rows, links: builder.links }
+  Table { kinds: kinds.ancestry, rows, links: builder.links }
 }
 
 // Leaves out the pieces that have nothing to do, and joins neighbors that have the same chain.
@@ -193,7 +193,7 @@ pub spec fn Table.steps_at(self, position: Int) -> [Step<Action>] {
 
 // Each position's chain has the steps of the regions around it, from the inside out.
 pub spec fn Table.is_table_of(self, kinds: Kinds, regions: [Region<Action>]) -> Bool {
-  identical(@kinds, kinds) and every position: Int {
+  identical(@kinds, kinds.ancestry) and every position: Int {
     identical(
       @steps_at(position),
       chains.steps_along(regions, around(regions, regions.size, position)),

@@ -28,34 +28,33 @@ KindError is Shown {
 // have the same kinds, so only its size stops a search for names that collide.
 type Stamp = [u8; 16]
 
-fn stamp_of(parent: Kind, name: Str) -> Stamp {
+fn stamp_of(parent: Stamp, name: Str) -> Stamp {
   var hash = Sha256.new()
-  hash.add(parent.stamp)
+  hash.add(parent)
   digest = hash.digest_with(name.bytes)
   arrays.filled_by(at => digest[at])
 }
 
-// The root is its own parent.
-type Entry { kind: Kind, name: Text, parent: Kind }
+// A kind's stamp, and its parent's id. The root is its own parent.
+type Entry { stamp: Stamp, parent: Size }
 
-pub type Kinds { entries: List<Entry>, by_name: Map<Text, Kind> }
-  claim @entries.size > 0 and @entries[0].kind == any_kind
-  claim every id, entry in @entries { entry.kind.id == id }
+// Which kinds there are, and which is below which. Each table keeps a copy, so it has no names.
+pub type Ancestry { entries: List<Entry> }
+  claim @entries.size > 0 and @entries[0].stamp == any_kind.stamp
 
   // A parent is older than its children, so there are no cycles.
-  claim every id in 1..@entries.size {
-    @entries[id].parent.id < id and @entries[@entries[id].parent.id].kind == @entries[id].parent
-  }
+  claim every id in 1..@entries.size { @entries[id].parent < id }
 
-  claim every id in 1..@entries.size {
-    @entries[id].kind.stamp == stamp_of(@entries[id].parent, @entries[id].name)
+pub type Kinds { internal readonly ancestry: Ancestry, names: List<Text>, by_name: Map<Text, Kind> }
+  claim @names.size == @ancestry.entries.size
+  claim every id in 1..@names.size {
+    @ancestry.entries[id].stamp
+      == stamp_of(@ancestry.entries[@ancestry.entries[id].parent].stamp, @names[id])
   }
 
   // The index has each kind under its own name, and nothing else.
-  claim every entry in @entries { @by_name.get(entry.name) == entry.kind }
-  claim every name, kind in @by_name {
-    @entries.get(kind.id) is some(entry) and entry.kind == kind and entry.name == name
-  }
+  claim every id, name in @names { @by_name.get(name)?.id == id }
+  claim every name, kind in @by_name { @ancestry.has(kind) and @names[kind.id] == name }
 
 // Returns a hierarchy that has only any_kind.
 pub fn Kinds.new() -> Kinds {
@@ -63,7 +62,8 @@ pub fn Kinds.new() -> Kinds {
   claim result.name_of(any_kind) == "any"
 
   Kinds {
-    entries: [Entry { kind: any_kind, name: "any", parent: any_kind }],
+    ancestry: Ancestry { entries: [Entry { stamp: any_kind.stamp, parent: 0 }] },
+    names: ["any"],
     by_name: Map.of_pairs([("any", any_kind)]),
   }
 }
@@ -99,15 +99,14 @@ pub fn Kinds.add(edit self, name: Str, parent: Kind = any_kind) -> Kind fails Ki
 
   if not @has(parent) { fail :unknown_kind(parent) }
   if @by_name.has(name) { fail :duplicate_name(name) }
-  kind = Kind { id: @entries.size, stamp: stamp_of(parent, name) }
-  @entries.push(Entry { kind, name, parent })
+  kind = Kind { id: @names.size, stamp: stamp_of(parent.stamp, name) }
+  @ancestry.entries.push(Entry { stamp: kind.stamp, parent: parent.id })
+  @names.push(name)
   @by_name[name] = kind
   kind
 }
 
-pub fn Kinds.has(self, kind: Kind) -> Bool {
-  kind.id < @entries.size and @entries[kind.id].kind == kind
-}
+pub fn Kinds.has(self, kind: Kind) -> Bool { @ancestry.has(kind) }
 
 pub fn Kinds.find(self, name: Str) -> Kind? {
   claim every kind: Kind { (result == kind) == (@name_of(kind) == name) }
@@ -120,7 +119,7 @@ pub fn Kinds.name(self, kind: Kind) -> Str fails KindError {
   claim if succeeds { @name_of(kind) == result and @find(result) == kind }
 
   if not @has(kind) { fail :unknown_kind(kind) }
-  @entries[kind.id].name
+  @names[kind.id]
 }
 
 // Whether a kind is the ancestor itself or lies below it, so that a handler for the ancestor would
@@ -128,27 +127,50 @@ pub fn Kinds.name(self, kind: Kind) -> Str fails KindError {
 pub fn Kinds.is_a(self, kind: Kind, ancestor: Kind) -> Bool {
   claim result == @descends(kind, ancestor)
 
-  if not @has(kind) { return false }
-  var at = kind
-  while at.id > ancestor.id {
-    decreases at.id
+  @ancestry.is_a(kind, ancestor)
+}
 
-    at = @entries[at.id].parent
+pub fn Ancestry.has(self, kind: Kind) -> Bool {
+  kind.id < @entries.size and @entries[kind.id].stamp == kind.stamp
+}
+
+pub fn Ancestry.is_a(self, kind: Kind, ancestor: Kind) -> Bool {
+  claim result == @descends(kind, ancestor)
+
+  if not @has(kind) { return false }
+  var at = kind.id
+  while at > ancestor.id {
+    invariant at < @entries.size and @descends(@kind_at(at), ancestor) == @descends(kind, ancestor)
+    decreases at
+
+    at = @entries[at].parent
   }
 
-  at == ancestor
+  @kind_at(at) == ancestor
+}
+
+fn Ancestry.kind_at(self, id: Size) -> Kind {
+  proved require id < @entries.size
+
+  Kind { id, stamp: @entries[id].stamp }
 }
 
 pub spec fn Kinds.name_of(self, kind: Kind) -> Text? {
-  if @has(kind) { @entries[kind.id].name } else { none }
+  if @has(kind) { @names[kind.id] } else { none }
 }
 
-pub spec fn Kinds.parent_of(self, kind: Kind) -> Kind? {
-  if kind != any_kind and @has(kind) { @entries[kind.id].parent } else { none }
+pub spec fn Kinds.parent_of(self, kind: Kind) -> Kind? { @ancestry.parent_of(kind) }
+
+pub spec fn Kinds.descends(self, kind: Kind, ancestor: Kind) -> Bool {
+  @ancestry.descends(kind, ancestor)
+}
+
+pub spec fn Ancestry.parent_of(self, kind: Kind) -> Kind? {
+  if kind != any_kind and @has(kind) { @kind_at(@entries[kind.id].parent) } else { none }
 }
 
 // Whether going from parent to parent, zero or more times, leads from the kind to the ancestor.
-pub spec fn Kinds.descends(self, kind: Kind, ancestor: Kind) -> Bool {
+pub spec fn Ancestry.descends(self, kind: Kind, ancestor: Kind) -> Bool {
   decreases kind.id
   claim if result { @has(kind) and @has(ancestor) and ancestor.id <= kind.id }
 
@@ -156,13 +178,13 @@ pub spec fn Kinds.descends(self, kind: Kind, ancestor: Kind) -> Bool {
   @parent_of(kind) is some(parent) and @descends(parent, ancestor)
 }
 
-pub proof fn descent_is_transitive(kinds: Kinds, low: Kind, middle: Kind, high: Kind) {
+pub proof fn descent_is_transitive(kinds: Ancestry, low: Kind, middle: Kind, high: Kind) {
   claim if kinds.descends(low, middle) and kinds.descends(middle, high) {
     kinds.descends(low, high)
   }
 }
 
-pub proof fn any_kind_catches_all(kinds: Kinds, kind: Kind) {
+pub proof fn any_kind_catches_all(kinds: Ancestry, kind: Kind) {
   claim kinds.descends(kind, any_kind) == kinds.has(kind)
 }
 
@@ -172,5 +194,6 @@ pub proof fn shared_kinds_hash_alike(ours: Kinds, theirs: Kinds, kind: Kind) {
   require ours.has(kind), theirs.has(kind), kind != any_kind
   claim ours.parent_of(kind) is some(our_parent)
     and theirs.parent_of(kind) is some(their_parent)
-    and stamp_of(our_parent, ours.name(kind)) == stamp_of(their_parent, theirs.name(kind))
+    and stamp_of(our_parent.stamp, ours.name(kind))
+      == stamp_of(their_parent.stamp, theirs.name(kind))
 }

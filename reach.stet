@@ -213,6 +213,6 @@ proof fn own_kind_reaches<Action: Owned>(
   prove every wider: Kind {
     if kinds.descends(kind, wider) { kinds.descends(signal, wider) }
   } by {
-    descent_is_transitive(kinds, signal, kind, wider)
+    descent_is_transitive(kinds.ancestry, signal, kind, wider)
   }
 }
