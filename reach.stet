@@ -66,14 +66,14 @@ pub fn find_unreachable<Action: Owned>(kinds: Kinds, regions: [Region<Action>]) 
   nesting = nest(kinds, regions)
   var found = List<Unreachable>()
   for index, region in regions {
-    for handler in 0..region.handlers.size {
+    for handler, first in region.first_catchers(kinds) {
       invariant are_exact_up_to(kinds, regions, found, index, handler)
       invariant are_in_given_order(found) and every report in found {
         report.is_true_of(kinds, regions) and is_before(report.id, index, handler)
       }
 
       id = HandlerId { region: index, handler }
-      if why_unreachable(kinds, regions, nesting.spans, id) is some(reason) {
+      if why_unreachable(kinds, regions, nesting.spans, id, first) is some(reason) {
         found.push(Unreachable { id, reason })
       }
     }
@@ -87,8 +87,11 @@ fn why_unreachable<Action: Owned>(
   regions: [Region<Action>],
   spans: [Span],
   id: HandlerId,
+  first_catcher: Size,
 ) -> Reason? {
   proved require is_handler_of(regions, id) and is_acceptable(kinds, regions)
+  proved require catcher(kinds, regions[id.region], regions[id.region].handlers[id.handler].kind)
+    == first_catcher
   proved require are_spans_of(spans, regions)
     and is_in_order(spans)
     and is_nested(spans, spans.size)
@@ -108,9 +111,7 @@ fn why_unreachable<Action: Owned>(
   }
 
   if region.start == region.end { return :empty_region }
-  if region.first_catcher(kinds, kind) is some(first) and first < id.handler {
-    return :earlier_handler(first)
-  }
+  if first_catcher < id.handler { return :earlier_handler(first_catcher) }
 
   span = Span { start: region.start, end: region.end, region: id.region }
   if first_uncaught(kinds, regions, spans, span, kind) < span.end { none } else { :inner_regions }

@@ -18,6 +18,14 @@ test "a handler is hidden by an earlier one for the same kind or a wider one" {
     == [(0, 1, :earlier_handler(0)), (0, 3, :earlier_handler(0))]
 }
 
+test "of several earlier handlers that catch a kind, the first is named" {
+  var kinds = Kinds.new()
+  io = kinds.add("io")
+  timeout = kinds.add("timeout", io)
+  expect reports(kinds, [catching(0, 4, [io, io, any_kind, timeout, timeout])])
+    == [(0, 1, :earlier_handler(0)), (0, 3, :earlier_handler(0)), (0, 4, :earlier_handler(0))]
+}
+
 test "catching every subkind first doesn't hide a handler, as its own kind can be signaled" {
   var kinds = Kinds.new()
   io = kinds.add("io")
