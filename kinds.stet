@@ -130,6 +130,9 @@ pub fn Kinds.is_a(self, kind: Kind, ancestor: Kind) -> Bool {
   @ancestry.is_a(kind, ancestor)
 }
 
+// How many kinds there are. Their ids count up to this.
+pub fn Ancestry.size(self) -> Size { @entries.size }
+
 pub fn Ancestry.has(self, kind: Kind) -> Bool {
   kind.id < @entries.size and @entries[kind.id].stamp == kind.stamp
 }
