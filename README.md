@@ -64,9 +64,9 @@ and compile them into one table.
 Compiling takes O(n log n) time plus a hash lookup for each handler and cleanup, which is about 0.6 s
 for a million regions. A lookup is a binary search and a walk along one chain, or about 0.4 µs in
 that table when the first handler catches. Each handler on the way costs a walk up the hierarchy.
-Finding unreachable handlers took 0.4 to 2.4 s at that size. It can visit each region once for each
-kind, so it's quadratic in the worst case: 30,000 nested regions with the same start and a different
-kind each take 0.8 s.
+Finding unreachable handlers took 0.3 to 0.5 s at that size. It sorts the regions, and then for each
+handler it does a few searches for each kind above the handler's own. So only a very deep hierarchy
+slows it down: with a handler for each kind of a chain that's 30,000 deep, it takes 3 s.
 
 ## What's proved
 outward.stet defines the outward search, and proved.stet states the laws that span several calls.
@@ -117,4 +117,5 @@ runs out.
 
 These are also only tested: the wording of messages, which error `lookup` and `name` fail with, and
 that nothing is reported once the reported handlers are all deleted. The tests also compare the
-package with a plain search on generated regions, and run it on a million regions.
+package with a plain search on generated regions, run it on a million regions, and limit its time
+and memory when there are many kinds.

@@ -25,7 +25,8 @@ pub fn Coverage.new(kinds: Ancestry) -> Coverage {
   Coverage { kinds, runs: List.filled(kinds.size(), List<Run>()), left: Int.max_value() }
 }
 
-// Records that a kind, and so each kind below it, is caught from start up to end.
+// Records that a kind, and so each kind below it, is caught from start up to end. The range can't
+// start to the right of one that was added before.
 pub fn Coverage.add(edit self, start: Int, end: Int, kind: Kind) {
   proved require @kinds.has(kind) and start < end and start <= @left
   claim identical(@kinds, old @kinds) and @left == start

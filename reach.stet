@@ -3,10 +3,11 @@
 // Whatever catches a kind also catches the kinds below it. So if any signal reaches a handler, then
 // one of the handler's own kind does, and that's the only kind that has to be tried.
 
+import ./coverage { Coverage }
 import ./kinds { Kind, Kinds, descent_is_transitive }
-import ./nesting { Span, are_spans_of, is_in_order, is_nested, nest, opens_before }
+import ./nesting { Span, are_spans_of, is_in_order, is_nested, nest }
 import ./outward {
-  catcher, covers, is_acceptable, is_caught_inside, is_handler_of, is_nearer, is_reachable, reaches,
+  catcher, covers, is_acceptable, is_caught_inside, is_handler_of, is_reachable, is_sound, reaches,
 }
 import ./regions { HandlerId, Refusal, Region }
 
@@ -63,7 +64,7 @@ pub fn find_unreachable<Action: Owned>(kinds: Kinds, regions: [Region<Action>]) 
     are_in_given_order(result) and every report in result { report.is_true_of(kinds, regions) }
   }
 
-  nesting = nest(kinds, regions)
+  covered = find_covered(kinds, regions, nest(kinds, regions).spans)
   var found = List<Unreachable>()
   for index, region in regions {
     for handler, first in region.first_catchers(kinds) {
@@ -73,7 +74,7 @@ pub fn find_unreachable<Action: Owned>(kinds: Kinds, regions: [Region<Action>]) 
       }
 
       id = HandlerId { region: index, handler }
-      if why_unreachable(kinds, regions, nesting.spans, id, first) is some(reason) {
+      if why_unreachable(kinds, regions, id, first, covered.has(id)) is some(reason) {
         found.push(Unreachable { id, reason })
       }
     }
@@ -85,16 +86,14 @@ pub fn find_unreachable<Action: Owned>(kinds: Kinds, regions: [Region<Action>]) 
 fn why_unreachable<Action: Owned>(
   kinds: Kinds,
   regions: [Region<Action>],
-  spans: [Span],
   id: HandlerId,
   first_catcher: Size,
+  is_hidden_inside: Bool,
 ) -> Reason? {
   proved require is_handler_of(regions, id) and is_acceptable(kinds, regions)
   proved require catcher(kinds, regions[id.region], regions[id.region].handlers[id.handler].kind)
     == first_catcher
-  proved require are_spans_of(spans, regions)
-    and is_in_order(spans)
-    and is_nested(spans, spans.size)
+  proved require is_hidden_inside == is_covered(kinds, regions, id)
   claim (result is none) == is_reachable(kinds, regions, id)
   claim if result is some(reason) { Unreachable { id, reason }.is_true_of(kinds, regions) }
 
@@ -112,62 +111,153 @@ fn why_unreachable<Action: Owned>(
 
   if region.start == region.end { return :empty_region }
   if first_catcher < id.handler { return :earlier_handler(first_catcher) }
-
-  span = Span { start: region.start, end: region.end, region: id.region }
-  if first_uncaught(kinds, regions, spans, span, kind) < span.end { none } else { :inner_regions }
+  if is_hidden_inside { :inner_regions } else { none }
 }
 
-// Returns the first position in a span where no region inside it catches the kind, or else its end.
-fn first_uncaught<Action: Owned>(
+// Finds the handlers whose kind is caught by inner regions at every position. It goes through the
+// spans backward, so when it gets to one, it has only seen those inside it or to its right.
+fn find_covered<Action: Owned>(
   kinds: Kinds,
   regions: [Region<Action>],
   spans: [Span],
-  outer: Span,
-  kind: Kind,
-) -> Int {
-  proved require are_spans_of(spans, regions)
-    and is_in_order(spans)
-    and is_nested(spans, spans.size)
-  proved require spans.has(outer)
-  claim result >= outer.start
-  claim every earlier in outer.start..result {
-    is_caught_inside(kinds, regions, outer.region, earlier, kind)
-  }
+) -> Set<HandlerId> {
+  proved require is_acceptable(kinds, regions) and are_spans_of(spans, regions)
+  proved require is_in_order(spans) and is_nested(spans, spans.size)
+  claim every id: HandlerId { result.has(id) == is_covered(kinds, regions, id) }
 
-  claim if result < outer.end {
-    not is_caught_inside(kinds, regions, outer.region, result, kind)
-  }
-
-  var position = outer.start, next = spans.partition_point(span => not opens_before(outer, span))
-  while position < outer.end and next < spans.size and spans[next].start <= position {
-    // Inner regions catch the kind everywhere before the position.
-    invariant every earlier in outer.start..position {
-      is_caught_inside(kinds, regions, outer.region, earlier, kind)
-    }
-
-    invariant every i in next..spans.size {
-      opens_before(outer, spans[i]) and position <= spans[i].start
-    }
-
-    invariant every i in 0..next {
-      if opens_before(outer, spans[i]) and position < spans[i].end {
-        catcher(kinds, regions[spans[i].region], kind) is none
+  var covered = Set<HandlerId>(), coverage = Coverage.new(kinds.ancestry)
+  for at, span in reverse spans {
+    invariant identical(coverage.kinds, kinds.ancestry)
+    invariant every i in 0..at { spans[i].start <= coverage.left }
+    invariant every position: Int {
+      every kind: Kind {
+        coverage.catches(position, kind)
+          == is_caught_from(kinds, regions, spans, at, position, kind)
       }
     }
 
-    decreases spans.size - next
+    invariant every id: HandlerId {
+      covered.has(id)
+        == (is_covered(kinds, regions, id)
+          and any i in at..spans.size { spans[i].region == id.region })
+    }
 
-    inner = spans[next]
-    next += 1
-    if regions[inner.region].first_catcher(kinds, kind) is not none {
-      // Skipping what's inside it means that no span is visited twice for the same kind, however
-      // many handlers for that kind are around it.
-      position = inner.end
-      next += spans[next..].partition_point(span => span.start < inner.end)
+    prove every position in span.start..span.end {
+      every kind: Kind {
+        coverage.catches(position, kind)
+          == is_caught_inside(kinds, regions, span.region, position, kind)
+      }
+    } by {
+      later_spans_are_inside(kinds, regions, spans, at, position, kind)
+    }
+
+    add_covered(edit covered, kinds, regions, span.region, coverage)
+    add_handlers(edit coverage, kinds, regions[span.region])
+  }
+
+  covered
+}
+
+// Adds those of one region's handlers that are covered.
+fn add_covered<Action: Owned>(
+  edit covered: Set<HandlerId>,
+  kinds: Kinds,
+  regions: [Region<Action>],
+  index: Size,
+  inner: Coverage,
+) {
+  proved require index < regions.size and regions[index].start < regions[index].end
+  proved require is_sound(kinds, regions[index]) and identical(inner.kinds, kinds.ancestry)
+  proved require every position in regions[index].start..regions[index].end {
+    every kind: Kind {
+      inner.catches(position, kind) == is_caught_inside(kinds, regions, index, position, kind)
     }
   }
 
-  position
+  claim every id: HandlerId {
+    covered.has(id)
+      == ((old covered).has(id) or (id.region == index and is_covered(kinds, regions, id)))
+  }
+
+  region = regions[index]
+  for at, handler in region.handlers {
+    invariant every id: HandlerId {
+      covered.has(id)
+        == ((old covered).has(id)
+          or (id.region == index and id.handler < at and is_covered(kinds, regions, id)))
+    }
+
+    if inner.first_uncaught(region.start, handler.kind) >= region.end {
+      covered.add(HandlerId { region: index, handler: at })
+    }
+  }
+}
+
+fn add_handlers<Action: Owned>(edit coverage: Coverage, kinds: Kinds, region: Region<Action>) {
+  proved require is_sound(kinds, region) and identical(coverage.kinds, kinds.ancestry)
+  proved require region.start < region.end and region.start <= coverage.left
+  claim identical(coverage.kinds, kinds.ancestry) and region.start <= coverage.left
+  claim every position: Int {
+    every kind: Kind {
+      coverage.catches(position, kind)
+        == ((old coverage).catches(position, kind)
+          or (covers(region, position) and catcher(kinds, region, kind) is not none))
+    }
+  }
+
+  for at, handler in region.handlers {
+    invariant identical(coverage.kinds, kinds.ancestry) and region.start <= coverage.left
+    invariant every position: Int {
+      every kind: Kind {
+        coverage.catches(position, kind)
+          == ((old coverage).catches(position, kind)
+            or (covers(region, position)
+              and any i in 0..at { kinds.descends(kind, region.handlers[i].kind) }))
+      }
+    }
+
+    coverage.add(region.start, region.end, handler.kind)
+  }
+}
+
+// Whether a handler's region has positions, and inner regions catch its kind at each of them.
+spec fn is_covered<Action: Owned>(kinds: Kinds, regions: [Region<Action>], id: HandlerId) -> Bool {
+  if not is_handler_of(regions, id) { return false }
+  region = regions[id.region]
+  region.start < region.end and every position in region.start..region.end {
+    is_caught_inside(kinds, regions, id.region, position, region.handlers[id.handler].kind)
+  }
+}
+
+// Whether any span from the given one on catches a signal.
+spec fn is_caught_from<Action: Owned>(
+  kinds: Kinds,
+  regions: [Region<Action>],
+  spans: [Span],
+  first: Int,
+  position: Int,
+  kind: Kind,
+) -> Bool {
+  require first >= 0, are_spans_of(spans, regions)
+
+  any i in first..spans.size {
+    covers(regions[spans[i].region], position)
+      and catcher(kinds, regions[spans[i].region], kind) is not none
+  }
+}
+
+proof fn later_spans_are_inside<Action: Owned>(
+  kinds: Kinds,
+  regions: [Region<Action>],
+  spans: [Span],
+  at: Int,
+  position: Int,
+  kind: Kind,
+) {
+  require are_spans_of(spans, regions), is_in_order(spans), is_nested(spans, spans.size)
+  require 0 <= at < spans.size, spans[at].start <= position < spans[at].end
+  claim is_caught_from(kinds, regions, spans, at + 1, position, kind)
+    == is_caught_inside(kinds, regions, spans[at].region, position, kind)
 }
 
 spec fn is_before(id: HandlerId, region: Int, handler: Int) -> Bool {

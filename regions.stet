@@ -16,13 +16,6 @@ pub data Region<Action: Owned> {
   cleanup: Action? = none,
 }
 
-// Returns the position of the region's first handler that catches the kind.
-pub fn Region.first_catcher(self, kinds: Kinds, kind: Kind) -> Size? {
-  claim result == catcher(kinds, self, kind)
-
-  @handlers.find_where(handler => kinds.is_a(kind, handler.kind))
-}
-
 // For each of the region's handlers, returns the position of the first one that catches its kind.
 pub fn Region.first_catchers(self, kinds: Kinds) -> List<Size> {
   proved require is_sound(kinds, self)
