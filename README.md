@@ -73,7 +73,8 @@ outward.stet defines the outward search, and proved.stet states the laws that sp
 
 **Lookups**
 - A lookup in a compiled table gives the same cleanups and handler as searching outward through the
-  original regions, for every position and every kind in its hierarchy. It fails for any other kind.
+  original regions, for every position and every kind in its hierarchy. Any other kind is refused
+  as unknown.
 - The cleanups are those of just the regions being left, once each, innermost first. (To tell them
   apart, this law gives each region its own number as its cleanup.) †
 - The handler is for the signal's kind or one above it, in a region around the position. There is
@@ -101,6 +102,7 @@ outward.stet defines the outward search, and proved.stet states the laws that sp
 - `add` makes one new kind below the given parent, and fails only for a taken name or an unknown
   parent. `find` and `name` then give back what it was given. Every other name still finds what it
   did, and every other kind keeps its name and parent.
+- `name` refuses a kind as unknown exactly when it isn't in the hierarchy.
 - `is_a` is true exactly when going from parent to parent leads from the one kind to the other.
 
 Compiling, looking up and finding unreachable handlers always end, and never panic, unless memory
@@ -115,7 +117,6 @@ runs out.
   someone who chooses the names would have to try about 2^64 of them to find two with one hash.
 - Nothing is proved about time, or about the memory that a call uses while it runs.
 
-These are also only tested: the wording of messages, which error `lookup` and `name` fail with, and
-that nothing is reported once the reported handlers are all deleted. The tests also compare the
-package with a plain search on generated regions, run it on a million regions, and limit its time
-and memory when there are many kinds.
+These are also only tested: the wording of messages, and that nothing is reported once the reported
+handlers are all deleted. The tests also compare the package with a plain search on generated
+regions, run it on a million regions, and limit its time and memory when there are many kinds.

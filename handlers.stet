@@ -125,6 +125,7 @@ pub fn Table.lookup<Action: Owned + Copy>(self, position: Int, kind: Kind) -> Ou
   claim terminates
   claim never panics
   claim succeeds == @kinds.has(kind)
+  claim if fails hierarchy.KindError(error) { error == :unknown_kind(kind) }
   claim if succeeds {
     identical(result.cleanups, answer.cleanups) and identical(result.handler, answer.handler)
   }

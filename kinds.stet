@@ -116,6 +116,7 @@ pub fn Kinds.find(self, name: Str) -> Kind? {
 
 pub fn Kinds.name(self, kind: Kind) -> Str fails KindError {
   claim succeeds == @has(kind)
+  claim if fails KindError(error) { error == :unknown_kind(kind) }
   claim if succeeds { @name_of(kind) == result and @find(result) == kind }
 
   if not @has(kind) { fail :unknown_kind(kind) }
