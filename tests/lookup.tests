@@ -1,5 +1,5 @@
 // These tests see only what the package's users see.
-import handlers { Handler, Kind, Kinds, Outcome, Region, Row, any_kind, compile }
+import handlers { Handler, Kind, Kinds, Outcome, Region, Row, Table, any_kind, compile }
 
 fn on(kind: Kind, action: Str) -> Handler<Text> { Handler { kind, action } }
 
@@ -80,4 +80,26 @@ test "a kind that was added after compiling is refused" {
   flat = compile(kinds, [Region { start: 0, end: 1, handlers: [on(any_kind, "all")] }])
   late = kinds.add("late")
   expect flat.lookup(0, late) fails :unknown_kind(_)
+}
+
+test "an action can be optional, and one that's none isn't taken for a missing one" {
+  nothing: Int? = none
+  regions: List<Region<Int?>> = [
+    Region { start: 0, end: 2, handlers: [Handler<Int?> { kind: any_kind, action: nothing }] },
+    Region { start: 0, end: 1, cleanup: some(nothing) },
+  ]
+
+  found = compile(Kinds.new(), regions).lookup(0, any_kind)
+  expect found.cleanups == [nothing] and found.handler is some(action) and action is none
+}
+
+fn catch_all() -> Table<Text> {
+  regions = [Region { start: 0, end: 1, handlers: [on(any_kind, "recover")] }]
+  compile(Kinds.new(), regions) catch _ { panic("one region always nests") }
+}
+
+const built_early: Table<Text> = catch_all()
+
+test "a table can be a constant" {
+  expect built_early.lookup(0, any_kind) == outcome([], "recover")
 }
