@@ -77,6 +77,7 @@ pub fn Coverage.first_uncaught(self, from: Int, kind: Kind) -> Int {
   lineage = @kinds.lineage(kind)
   var position = from
   for height, above in reverse lineage {
+    // The search has only passed caught positions, and no kind tried so far is caught where it is.
     invariant from <= position and every earlier in from..position { @catches(earlier, kind) }
     invariant height == lineage.size or not @catches(position, lineage[height])
 

@@ -163,8 +163,6 @@ pub fn Ancestry.lineage(self, kind: Kind) -> List<Kind> {
   var lineage: List<Kind> = [kind], at = kind
   while at.id > 0 {
     invariant @has(at) and lineage.first() == kind and lineage.last() == at
-    invariant lineage.size + at.id <= @entries.size
-    invariant every i in 1..lineage.size { @parent_of(lineage[i - 1]) == lineage[i] }
     invariant every above: Kind {
       @descends(kind, above) == (lineage.has(above) or @descends(at, above))
     }

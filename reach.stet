@@ -127,8 +127,6 @@ fn find_covered<Action: Owned>(
 
   var covered = Set<HandlerId>(), coverage = Coverage.new(kinds.ancestry)
   for at, span in reverse spans {
-    invariant identical(coverage.kinds, kinds.ancestry)
-    invariant every i in 0..at { spans[i].start <= coverage.left }
     invariant every position: Int {
       every kind: Kind {
         coverage.catches(position, kind)
@@ -206,7 +204,6 @@ fn add_handlers<Action: Owned>(edit coverage: Coverage, kinds: Kinds, region: Re
   }
 
   for at, handler in region.handlers {
-    invariant identical(coverage.kinds, kinds.ancestry) and region.start <= coverage.left
     invariant every position: Int {
       every kind: Kind {
         coverage.catches(position, kind)

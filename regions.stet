@@ -25,7 +25,6 @@ pub fn Region.first_catchers(self, kinds: Kinds) -> List<Size> {
   var catchers = List<Size>(), first_for = Map<Kind, Size>()
   for at, handler in @handlers {
     invariant catchers.size == at
-    invariant every done in 0..at { catcher(kinds, self, @handlers[done].kind) == catchers[done] }
     invariant every kind, first in first_for { first < at and @handlers[first].kind == kind }
     invariant every done in 0..at {
       first_for.get(@handlers[done].kind) is some(first) and first <= done
