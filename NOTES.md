@@ -10,7 +10,8 @@
   is still reachable when each of its subkinds is caught earlier.
 - **When do two hierarchies have the same kind?** We take it that they do when its number, its name
   and the names above it are all the same, so a copied or rebuilt hierarchy works with the
-  original's tables. The same names added in another order get other numbers, and are refused.
+  original's tables. If the same names are added in another order, a kind that gets another number
+  is refused.
 - **Should tables share their hierarchy?** Each has its own copy, of 24 bytes a kind, so 10,000
   tables over 2,000 kinds take 460 MB. If they shared it through a `Frozen`, a `Kinds` or a `Table`
   could no longer be a `const`. If `lookup` took the hierarchy, every caller would have to change.

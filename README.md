@@ -34,7 +34,7 @@ key. demo/main.stet is a longer program, which also prints its table.
 |-|-|
 | `Kinds.new()` | Starts a hierarchy. Its root is `any_kind`, named "any", whose handlers catch everything. |
 | `kinds.add(name, parent)` | Adds a kind, by default below the root. It fails if the name is taken. |
-| `kinds.find(name)`, `kinds.name(kind)`, `kinds.is_a(kind, ancestor)` | Read the hierarchy. |
+| `kinds.find(name)`, `kinds.name(kind)`, `kinds.has(kind)`, `kinds.is_a(kind, ancestor)` | Read the hierarchy. |
 | `compile(kinds, regions)` | Returns a `Table`, or fails with a `Refusal` that names the regions at fault. |
 | `flat.lookup(position, kind)` | Returns the `cleanups` to run in order, and then the `handler`, or none. It fails for a kind that the hierarchy didn't have when the table was compiled. |
 | `flat.rows`, `flat.links` | The table itself, to print or to emit. A row points to its chain's first link, and each link to the next. |
@@ -115,7 +115,7 @@ runs out.
   Each call checks both against its hierarchy, and it's proved that a kind which doesn't match is
   refused. That different names give different hashes is only tested, and can't always hold. But
   someone who chooses the names would have to try about 2^64 of them to find two with one hash.
-- Nothing is proved about time, or about the memory that a call uses while it runs.
+- Nothing is proved about time or memory, apart from the number of rows and links.
 
 These are also only tested: the wording of messages, and that nothing is reported once the reported
 handlers are all deleted. The tests also compare the package with a plain search on generated
