@@ -1,6 +1,5 @@
 // The hierarchy of the kinds that a signal can have.
 
-import arrays
 import sha256 { Sha256 }
 
 // Refers to a kind in a Kinds. The id counts up from 0, in the order that the kinds were added. The
@@ -32,7 +31,9 @@ fn stamp_of(parent: Stamp, name: Str) -> Stamp {
   var hash = Sha256.new()
   hash.add(parent)
   digest = hash.digest_with(name.bytes)
-  arrays.filled_by(at => digest[at])
+  var stamp: Stamp = [0; 16]
+  for at in 0..stamp.size { stamp[at] = digest[at] }
+  stamp
 }
 
 // A kind's stamp, and its parent's id. The root is its own parent.
