@@ -1,32 +1,28 @@
 # Notes
 
 ## Open questions about the spec
-- **Does a region's own cleanup run before its own handler?** The spec lists cleanups for "the
-  regions being left". We take it that the region which catches a signal isn't left yet, as with
-  `try`/`catch`/`finally`, so its cleanup isn't listed. For the other order, put the cleanup in a
-  second region with the same range, inside the first.
-- **Which is the inner of two regions with the same range?** We take the one that's listed later.
-- **Can a kind that has subkinds be signaled itself?** We take it that it can. So a handler for it
-  is still reachable when each of its subkinds is caught earlier.
-- **When do two hierarchies have the same kind?** We take it that they do when its number, its name
-  and the names above it are all the same, so a copied or rebuilt hierarchy works with the
-  original's tables. If the same names are added in another order, a kind that gets another number
-  is refused.
-- **Should tables share their hierarchy?** Each has its own copy, of 24 bytes a kind, so 10,000
-  tables over 2,000 kinds take 460 MB. If they shared it through a `Frozen`, a `Kinds` or a `Table`
-  could no longer be a `const`. If `lookup` took the hierarchy, every caller would have to change.
+- **Does "existing programs work unchanged" cover a pattern that lists every field?** We take it that
+  it doesn't. A mark is a new field of `Handler` and of `Region`, with a default, so code that builds
+  or reads them is unaffected. But a pattern such as `Handler { kind, action }` won't compile until
+  it ends with `..`. The other way is a separate list of marks by number, and then deleting a
+  reported handler would silently move a mark to its neighbor.
 
 ## Rules that must always hold
-1. The table gives the same answer as searching outward through my regions, for every position and
-   every kind.
-2. The cleanup of each region that a signal leaves is listed once, innermost first, and no other
-   cleanup is listed.
-3. A handler only gets signals of its own kind, or of a kind below it, from inside its own region.
+1. Every answer is the one that searching my original regions gives, for every place, kind and
+   target. From a position, a signal gets the same actions as a lookup.
+2. The cleanup of each region that a signal or a move leaves is listed once, innermost first, and no
+   other cleanup is listed.
+3. In any run that follows the answers until it goes out or a signal is uncaught, each time a region
+   is entered its cleanup runs exactly once, innermost first, even when handlers and cleanups fail.
+4. A handler only gets signals of its own kind, or of a kind below it, from inside its own region.
    A kind from another hierarchy is never taken for a different kind that has its number.
-4. Regions that partly overlap are refused, and regions that nest properly never are.
-5. A handler is reported as unreachable exactly when no signal can reach it, so I can safely delete
-   what's reported.
-6. The rows are sorted and disjoint, and the table stays small: nesting never copies a chain.
+5. Regions that partly overlap are refused, and regions that nest properly never are.
+6. A handler is reported as unreachable exactly when no signal can reach it, so deleting what's
+   reported never changes the actions of any run. Signals come from positions, from marked cleanups
+   of regions that aren't empty, and from marked handlers that can themselves be reached.
+7. The rows are sorted and disjoint, and the table stays small: nesting never copies a chain, and
+   the rest only grows in step with the regions, handlers and cleanups.
+8. An answer takes a search, plus time for the regions that it passes, however many others are open.
 
 ## Other rules
 - If regions have several faults, the refusal names one. Backward ranges and unknown kinds come
@@ -40,3 +36,6 @@
 - Unreachable handlers are listed in the order that they were given. They don't stop a compile, and
   they stay in the table's chains.
 - Names of kinds are compared exactly, so "io" and "IO" are different kinds.
+- Marks don't change the rows or the links. A link can serve several regions, so its handler is
+  never marked.
+- A cleanup's mark counts for nothing in a region that has no cleanup, and isn't refused.
