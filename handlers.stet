@@ -7,8 +7,10 @@ import ./chains
 import ./kinds as hierarchy
 import ./nesting { Piece, are_sorted, lineage_is_the_way_out, nest, span_at, steps_in }
 import ./outward { around, is_acceptable, is_handler_of, is_reachable }
+import ./places
 import ./reach
 import ./regions as input
+import ./tree { Tree }
 
 pub type Kind = hierarchy.Kind
 pub type Kinds = hierarchy.Kinds
@@ -26,6 +28,11 @@ pub type Step<Action: Owned> = chains.Step<Action>
 pub type Link<Action: Owned> = chains.Link<Action>
 pub type Outcome<Action: Owned> = chains.Outcome<Action>
 
+pub type Place = places.Place
+pub type Target = places.Target
+pub type Call<Action: Owned> = places.Call<Action>
+pub type RunError = places.RunError
+
 pub type Unreachable = reach.Unreachable
 pub type Reason = reach.Reason
 
@@ -38,6 +45,7 @@ pub type Table<Action: Owned> {
   kinds: hierarchy.Ancestry,
   pub readonly rows: List<Row>,
   pub readonly links: List<Link<Action>>,
+  tree: Tree<Action>,
 }
   claim are_sorted_and_disjoint(@rows)
   claim chains.lead_backward(@links) and every row in @rows { row.chain < @links.size }
@@ -79,7 +87,8 @@ pub fn compile<Action: Owned + Key + Copy>(kinds: Kinds, regions: [Region<Action
     span_chains.push(builder.add_region(regions[span.region], outer))
   }
 
-  rows = rows_of(nesting.pieces(), span_chains)
+  pieces = nesting.pieces()
+  rows = rows_of(pieces, span_chains)
   prove every position: Int {
     identical(
       chains.steps_from(builder.links, row_chain(rows, position)),
@@ -89,7 +98,12 @@ pub fn compile<Action: Owned + Key + Copy>(kinds: Kinds, regions: [Region<Action
     lineage_is_the_way_out(nesting, regions, position)
   }
 
-  Table { kinds: kinds.ancestry, rows, links: builder.links }
+  Table {
+    kinds: kinds.ancestry,
+    rows,
+    links: builder.links,
+    tree: Tree.new(regions, nesting, pieces),
+  }
 }
 
 // Leaves out the pieces that have nothing to do, and joins neighbors that have the same chain.
@@ -143,6 +157,13 @@ fn chain_at(rows: [Row], position: Int) -> chains.Chain {
 
   row = try rows.get(rows.partition_point(row => row.end <= position))
   if row.start <= position { row.chain } else { none }
+}
+
+// Returns the cleanups to run on the way from a place to a target: those of the open regions that
+// don't cover the target, innermost first.
+pub fn Table.move<Action: Owned + Copy>(self, place: Place, target: Target) -> List<Call<Action>>
+    fails RunError {
+  @tree.move(place, target)
 }
 
 // Lists the handlers that no signal can reach, in the order that they were given. It refuses the

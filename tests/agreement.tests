@@ -1,6 +1,6 @@
 import handlers { HandlerId, compile, unreachable_handlers }
 
-import ./model { Plan, build, search, why_hidden }
+import ./model { Plan, build, places, search, search_move, targets, why_hidden }
 
 test "the table agrees with searching outward" (plan: Plan) {
   world = build(plan)
@@ -8,6 +8,16 @@ test "the table agrees with searching outward" (plan: Plan) {
   for position in -1..=9 {
     for kind in world.all_kinds {
       expect flat.lookup(position, kind) == search(world, position, kind).0
+    }
+  }
+}
+
+test "a move agrees with searching the regions" (plan: Plan) {
+  world = build(plan)
+  flat = compile(world.kinds, world.regions)
+  for place in places(world) {
+    for target in targets() {
+      expect flat.move(place, target) == search_move(world, place, target)
     }
   }
 }

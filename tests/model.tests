@@ -1,6 +1,8 @@
 // A slow, plain search of the original regions, written from the spec, and small worlds to try it
 // in. It calls none of the package's logic, and keeps its own copy of the hierarchy.
-import handlers { Handler, HandlerId, Kind, Kinds, Outcome, Reason, Region, any_kind }
+import handlers {
+  Call, Handler, HandlerId, Kind, Kinds, Outcome, Place, Reason, Region, Target, any_kind,
+}
 
 pub type Position = Int where 0 <= it <= 8
 type KindNumber = Int where 0 <= it <= 4
@@ -55,16 +57,21 @@ fn lineage(world: World, kind: Int) -> List<Int> {
   if kind == 0 { [0] } else { lineage(world, world.parents[kind]) + [kind] }
 }
 
-// Returns what happens to a signal, and which handler catches it.
-pub fn search(world: World, position: Int, kind: Kind) -> (Outcome<Int>, HandlerId?) {
-  var around = List<Size>()
+// The regions that cover a position, innermost first.
+pub fn around(world: World, position: Int) -> List<Size> {
+  var found = List<Size>()
   for index, region in world.regions {
-    if region.start <= position < region.end { around.push(index) }
+    if region.start <= position < region.end { found.push(index) }
   }
 
-  around.sort_by(index => (world.regions[index].end - world.regions[index].start, -index))
+  found.sort_by(index => (world.regions[index].end - world.regions[index].start, -index))
+  found
+}
+
+// Returns what happens to a signal, and which handler catches it.
+pub fn search(world: World, position: Int, kind: Kind) -> (Outcome<Int>, HandlerId?) {
   var cleanups = List<Int>()
-  for index in around {
+  for index in around(world, position) {
     region = world.regions[index]
     for at, handler in region.handlers {
       if lineage(world, kind.id).has(handler.kind.id) {
@@ -91,4 +98,51 @@ pub fn why_hidden(world: World, id: HandlerId) -> Reason {
   }
 
   :inner_regions
+}
+
+// Every position that matters, and each handler and cleanup of a region that isn't empty.
+pub fn places(world: World) -> List<Place> {
+  var found = List.filled_by(11, n => Place.position(n - 1))
+  for index, region in world.regions {
+    if region.start == region.end { continue }
+    for handler in 0..region.handlers.size {
+      found.push(:handler(HandlerId { region: index, handler }))
+    }
+
+    if region.cleanup is not none { found.push(:cleanup(index)) }
+  }
+
+  found
+}
+
+pub fn targets() -> List<Target> {
+  List.filled_by(11, n => Target.position(n - 1)) + [Target.out]
+}
+
+// The regions that are open at a place, innermost first.
+fn open_at(world: World, place: Place) -> List<Size> {
+  match place {
+    :position(position) => around(world, position)
+    :handler(id) => [id.region] + outside(world, id.region)
+    :cleanup(region) => outside(world, region)
+  }
+}
+
+fn outside(world: World, region: Size) -> List<Size> {
+  path = around(world, world.regions[region].start)
+  at = path.find(region) else panic("a region covers its start")
+  copy path[at + 1..]
+}
+
+pub fn search_move(world: World, place: Place, target: Target) -> List<Call<Int>> {
+  var cleanups = List<Call<Int>>()
+  for index in open_at(world, place) {
+    region = world.regions[index]
+    stays = target is :position(position) and region.start <= position < region.end
+    if not stays and region.cleanup is some(action) {
+      cleanups.push(Call { action, place: :cleanup(index) })
+    }
+  }
+
+  cleanups
 }

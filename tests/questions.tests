@@ -1,0 +1,94 @@
+// The signals and moves that a runner asks about.
+import handlers { Call, Handler, HandlerId, Kind, Kinds, Place, Region, RunError, Table, compile }
+
+data Example { flat: Table<Text>, network: Kind, timeout: Kind, disk: Kind }
+
+fn example() -> Example {
+  var kinds = Kinds.new()
+  network = kinds.add("network")
+  timeout = kinds.add("timeout", network)
+  disk = kinds.add("disk")
+  regions: List<Region<Text>> = [
+    Region { start: 0, end: 10, handlers: [on(network, "page")], cleanup: "unlock" },
+    Region {
+      start: 2,
+      end: 6,
+      handlers: [on(timeout, "retry"), on(network, "reroute")],
+      cleanup: "disconnect",
+    },
+    Region { start: 3, end: 5, cleanup: "close" },
+    Region { start: 7, end: 7, cleanup: "never" },
+  ]
+
+  Example { flat: compile(kinds, regions), network, timeout, disk }
+}
+
+fn on(kind: Kind, action: Str) -> Handler<Text> { Handler { kind, action } }
+
+fn in_handler(region: Size, handler: Size) -> Place { :handler(HandlerId { region, handler }) }
+
+const retry = Call<Text> { action: "retry", place: in_handler(1, 0) }
+const reroute = Call<Text> { action: "reroute", place: in_handler(1, 1) }
+const unlock = Call<Text> { action: "unlock", place: :cleanup(0) }
+const disconnect = Call<Text> { action: "disconnect", place: :cleanup(1) }
+const close = Call<Text> { action: "close", place: :cleanup(2) }
+
+test "a move cleans up the regions that don't cover its target" {
+  flat = example().flat
+  expect flat.move(:position(4), :position(each(3, 4))).is_empty()
+  expect flat.move(:position(4), :position(5)) == [close]
+  expect flat.move(:position(4), :position(each(6, 1))) == [close, disconnect]
+  expect flat.move(:position(4), :position(10)) == [close, disconnect, unlock]
+  expect flat.move(:position(4), :out) == [close, disconnect, unlock]
+  expect flat.move(:position(12), :position(4)).is_empty()
+}
+
+test "a handler's region is still open, and a cleanup's isn't" {
+  flat = example().flat
+  expect flat.move(retry.place, :position(4)).is_empty()
+  expect flat.move(retry.place, :position(6)) == [disconnect]
+  expect flat.move(reroute.place, :out) == [disconnect, unlock]
+  expect flat.move(close.place, :position(7)) == [disconnect]
+}
+
+test "a place that doesn't exist, or whose region is empty, is refused" {
+  place = each(in_handler(1, 2), in_handler(4, 0), Place.cleanup(3), Place.cleanup(4))
+  expect example().flat.move(place, :out) fails :unknown_place(named) and named == place
+}
+
+test "a missing cleanup and an empty region's handler are refused too" {
+  var kinds = Kinds.new()
+  retries = [on(kinds.add("network"), "retry")]
+  flat = compile(kinds, [
+    Region<Text> { start: 0, end: 4, handlers: retries },
+    Region<Text> { start: 2, end: 2, handlers: retries },
+  ])
+
+  expect flat.move(each(Place.cleanup(0), in_handler(1, 0)), :out) fails :unknown_place(_)
+}
+
+test "regions that share a row and their links keep their own places" {
+  var kinds = Kinds.new()
+  network = kinds.add("network")
+  flat = compile(kinds, [
+    Region<Text> { start: 0, end: 2, handlers: [on(network, "retry")], cleanup: "close" },
+    Region<Text> { start: 2, end: 4, handlers: [on(network, "retry")], cleanup: "close" },
+  ])
+
+  expect flat.rows.size == 1 and flat.links.size == 2
+  expect flat.move(:position(1), :position(2))
+    == [Call<Text> { action: "close", place: :cleanup(0) }]
+}
+
+test "a move can go to and from the ends of Int's range" {
+  (low, high) = (Int.min_value(), Int.max_value())
+  flat = compile(Kinds.new(), [Region<Text> { start: low, end: high, cleanup: "unlock" }])
+  expect flat.move(:position(high - 1), :position(low)).is_empty()
+  expect flat.move(:position(low), :position(high)) == [unlock]
+  expect flat.move(:position(high), :out).is_empty()
+}
+
+test "each refusal is put in words" {
+  expect "{RunError.unknown_place(in_handler(1, 2))}"
+    == "handler 2 of region 1 doesn't exist, or its region is empty"
+}
