@@ -52,7 +52,8 @@ pub fn Builder.add_region<Action: Owned + Key + Copy>(
     invariant steps_from(@links, chain)
       == steps_of(region.handlers[at..], region.cleanup) + steps_from(old @links, outer)
 
-    chain = @add_link(Link { step: :handle(handler), next: chain })
+    // A mark belongs to one place, and a link may serve many.
+    chain = @add_link(Link { step: :handle(Handler { ..handler, may_fail: false }), next: chain })
   }
 
   chain
@@ -143,7 +144,8 @@ pub spec fn steps_of<Action: Owned>(
   claim result.size == handlers.size + Int(cleanup is not none)
 
   if handlers.first() is some(handler) {
-    return [Step<Action>.handle(handler)] + steps_of(handlers[1..], cleanup)
+    return [Step<Action>.handle(Handler { ..handler, may_fail: false })]
+      + steps_of(handlers[1..], cleanup)
   }
 
   if cleanup is some(action) { [Step<Action>.clean_up(action)] } else { [] }

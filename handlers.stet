@@ -31,6 +31,7 @@ pub type Outcome<Action: Owned> = chains.Outcome<Action>
 pub type Place = places.Place
 pub type Target = places.Target
 pub type Call<Action: Owned> = places.Call<Action>
+pub type Route<Action: Owned> = places.Route<Action>
 pub type RunError = places.RunError
 
 pub type Unreachable = reach.Unreachable
@@ -157,6 +158,14 @@ fn chain_at(rows: [Row], position: Int) -> chains.Chain {
 
   row = try rows.get(rows.partition_point(row => row.end <= position))
   if row.start <= position { row.chain } else { none }
+}
+
+// Says what happens to a signal of this kind from this place. One from a handler skips all the
+// handlers of that handler's region. If a cleanup fails, drop the rest of the answer that listed
+// it, and ask again from its place.
+pub fn Table.signal<Action: Owned + Copy>(self, place: Place, kind: Kind) -> Route<Action>
+    fails RunError {
+  @tree.signal(@kinds, place, kind)
 }
 
 // Returns the cleanups to run on the way from a place to a target: those of the open regions that

@@ -4,16 +4,18 @@ import ./kinds { Kind, Kinds }
 import ./outward { catcher, crosses, is_nearer, is_sound }
 
 // Catches signals of its kind, and of every kind below that. The action is the user's own value,
-// such as a step's name or an address to jump to.
-pub data Handler<Action: Owned> { kind: Kind, action: Action }
+// such as a step's name or an address to jump to. One that's marked as `may_fail` can send a signal
+// of any kind itself.
+pub data Handler<Action: Owned> { kind: Kind, action: Action, may_fail: Bool = false }
 
 // Covers the positions from start up to, but not including, end. Its handlers are tried in order.
-// Its cleanup is due when a signal leaves it, which is when none of those catches the signal.
+// Its cleanup is due when a run leaves it, by a move or by a signal that none of those catches.
 pub data Region<Action: Owned> {
   start: Int,
   end: Int,
   handlers: List<Handler<Action>> = [],
   cleanup: Action? = none,
+  cleanup_may_fail: Bool = false,
 }
 
 // For each of the region's handlers, returns the position of the first one that catches its kind.

@@ -1,6 +1,8 @@
 import handlers { HandlerId, compile, unreachable_handlers }
 
-import ./model { Plan, build, places, search, search_move, targets, why_hidden }
+import ./model {
+  Plan, build, may_fail, places, search, search_move, search_signal, targets, why_hidden,
+}
 
 test "the table agrees with searching outward" (plan: Plan) {
   world = build(plan)
@@ -10,6 +12,44 @@ test "the table agrees with searching outward" (plan: Plan) {
       expect flat.lookup(position, kind) == search(world, position, kind).0
     }
   }
+}
+
+test "a signal agrees with searching the regions, or is refused as unmarked" (plan: Plan) {
+  world = build(plan)
+  flat = compile(world.kinds, world.regions)
+  for place in places(world) {
+    for kind in world.all_kinds {
+      if may_fail(world, place) {
+        expect flat.signal(place, kind) == search_signal(world, place, kind)
+      } else {
+        expect flat.signal(place, kind) fails :unmarked(named) and named == place
+      }
+    }
+  }
+}
+
+test "a signal from a position gets the same actions as a lookup" (plan: Plan) {
+  world = build(plan)
+  flat = compile(world.kinds, world.regions)
+  for position in -1..=9 {
+    for kind in world.all_kinds {
+      (route, outcome) = (flat.signal(:position(position), kind), flat.lookup(position, kind))
+      expect route.cleanups.map(call => call.action) == outcome.cleanups
+      expect route.handler?.action == outcome.handler
+    }
+  }
+}
+
+test "marks don't change the rows or the links" (plan: Plan) {
+  world = build(plan)
+  var unmarked = copy world.regions
+  for edit region in unmarked {
+    region.cleanup_may_fail = false
+    for edit handler in region.handlers { handler.may_fail = false }
+  }
+
+  (flat, plain) = (compile(world.kinds, world.regions), compile(world.kinds, unmarked))
+  expect flat.rows == plain.rows and flat.links == plain.links
 }
 
 test "a move agrees with searching the regions" (plan: Plan) {

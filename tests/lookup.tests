@@ -102,4 +102,5 @@ const built_early: Table<Text> = catch_all()
 
 test "a table can be a constant" {
   expect built_early.lookup(0, any_kind) == outcome([], "recover")
+  expect built_early.signal(:position(0), any_kind).handler?.action == "recover"
 }

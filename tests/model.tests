@@ -1,7 +1,7 @@
 // A slow, plain search of the original regions, written from the spec, and small worlds to try it
 // in. It calls none of the package's logic, and keeps its own copy of the hierarchy.
 import handlers {
-  Call, Handler, HandlerId, Kind, Kinds, Outcome, Place, Reason, Region, Target, any_kind,
+  Call, Handler, HandlerId, Kind, Kinds, Outcome, Place, Reason, Region, Route, Target, any_kind,
 }
 
 pub type Position = Int where 0 <= it <= 8
@@ -10,7 +10,14 @@ type KindNumber = Int where 0 <= it <= 4
 // With so few actions, different regions often have chains to share.
 type Action = Int where 0 <= it <= 2
 
-data Draft { ends: (Position, Position), handlers: List<(KindNumber, Action)>, cleanup: Action? }
+// Each Bool is a mark.
+data Draft {
+  ends: (Position, Position),
+  handlers: List<(KindNumber, Action, Bool)>,
+  cleanup: Action?,
+  cleanup_may_fail: Bool,
+}
+
 pub data Plan { parents: [KindNumber; 4], drafts: List<Draft> }
 
 pub data World {
@@ -33,11 +40,13 @@ pub fn build(plan: Plan) -> World {
     region = Region<Int> {
       start: min(draft.ends.0, draft.ends.1),
       end: max(draft.ends.0, draft.ends.1),
-      handlers: draft.handlers.map(((kind, action)) => Handler<Int> {
+      handlers: draft.handlers.map(((kind, action, is_marked)) => Handler<Int> {
         kind: world.all_kinds[kind],
         action,
+        may_fail: is_marked,
       }),
       cleanup: draft.cleanup,
+      cleanup_may_fail: draft.cleanup_may_fail,
     }
 
     if world.regions.all(other => nests(region, other)) { world.regions.push(region) }
@@ -132,6 +141,32 @@ fn outside(world: World, region: Size) -> List<Size> {
   path = around(world, world.regions[region].start)
   at = path.find(region) else panic("a region covers its start")
   copy path[at + 1..]
+}
+
+pub fn may_fail(world: World, place: Place) -> Bool {
+  match place {
+    :position(_) => true
+    :handler(id) => world.regions[id.region].handlers[id.handler].may_fail
+    :cleanup(region) => world.regions[region].cleanup_may_fail
+  }
+}
+
+pub fn search_signal(world: World, place: Place, kind: Kind) -> Route<Int> {
+  var cleanups = List<Call<Int>>()
+  for depth, index in open_at(world, place) {
+    region = world.regions[index]
+    for at, handler in region.handlers {
+      if depth == 0 and place is :handler(_) { break }
+      if lineage(world, kind.id).has(handler.kind.id) {
+        id = HandlerId { region: index, handler: at }
+        return Route { cleanups, handler: Call { action: handler.action, place: :handler(id) } }
+      }
+    }
+
+    if region.cleanup is some(action) { cleanups.push(Call { action, place: :cleanup(index) }) }
+  }
+
+  Route { cleanups, handler: none }
 }
 
 pub fn search_move(world: World, place: Place, target: Target) -> List<Call<Int>> {
