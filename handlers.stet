@@ -175,8 +175,9 @@ pub fn Table.move<Action: Owned + Copy>(self, place: Place, target: Target) -> L
   @tree.move(place, target)
 }
 
-// Lists the handlers that no signal can reach, in the order that they were given. It refuses the
-// same regions as compile does.
+// Lists the handlers that no signal can reach, in the order that they were given. Signals come from
+// positions, from marked cleanups, and from marked handlers that can themselves be reached. It
+// refuses the same regions as compile does.
 pub fn unreachable_handlers<Action: Owned>(
   kinds: Kinds,
   regions: [Region<Action>],

@@ -10,6 +10,7 @@ import ./outward {
   catcher, covers, is_acceptable, is_caught_inside, is_handler_of, is_reachable, is_sound, reaches,
 }
 import ./regions { HandlerId, Refusal, Region }
+import ./senders { Senders }
 
 // Why a handler is never reached: its region has no positions, or the given handler of the same
 // region catches its kind first, or regions inside it catch its kind at every position. If several
@@ -114,8 +115,9 @@ fn why_unreachable<Action: Owned>(
   if is_hidden_inside { :inner_regions } else { none }
 }
 
-// Finds the handlers whose kind is caught by inner regions at every position. It goes through the
-// spans backward, so when it gets to one, it has only seen those inside it or to its right.
+// Finds the handlers whose kind is caught by inner regions wherever a signal can start. It goes
+// through the spans backward, so when it gets to one, it has only seen those inside it or to its
+// right, and already knows which of their handlers can be reached.
 fn find_covered<Action: Owned>(
   kinds: Kinds,
   regions: [Region<Action>],
@@ -126,6 +128,7 @@ fn find_covered<Action: Owned>(
   claim every id: HandlerId { result.has(id) == is_covered(kinds, regions, id) }
 
   var covered = Set<HandlerId>(), coverage = Coverage.new(kinds.ancestry)
+  var senders = Senders.new(kinds.ancestry)
   for at, span in reverse spans {
     invariant every position: Int {
       every kind: Kind {
@@ -149,8 +152,10 @@ fn find_covered<Action: Owned>(
       later_spans_are_inside(kinds, regions, spans, at, position, kind)
     }
 
-    add_covered(edit covered, kinds, regions, span.region, coverage)
+    add_covered(edit covered, kinds, regions, span, coverage, senders)
     add_handlers(edit coverage, kinds, regions[span.region])
+    for handler in regions[span.region].handlers { senders.catch_inside(span, handler.kind) }
+    if is_sender(kinds, regions, span.region, covered) { senders.add(span) }
   }
 
   covered
@@ -161,9 +166,11 @@ fn add_covered<Action: Owned>(
   edit covered: Set<HandlerId>,
   kinds: Kinds,
   regions: [Region<Action>],
-  index: Size,
+  span: Span,
   inner: Coverage,
+  senders: Senders,
 ) {
+  spec index = span.region
   proved require index < regions.size and regions[index].start < regions[index].end
   proved require is_sound(kinds, regions[index]) and identical(inner.kinds, kinds.ancestry)
   proved require every position in regions[index].start..regions[index].end {
@@ -177,7 +184,7 @@ fn add_covered<Action: Owned>(
       == ((old covered).has(id) or (id.region == index and is_covered(kinds, regions, id)))
   }
 
-  region = regions[index]
+  region = regions[span.region]
   for at, handler in region.handlers {
     invariant every id: HandlerId {
       covered.has(id)
@@ -185,8 +192,9 @@ fn add_covered<Action: Owned>(
           or (id.region == index and id.handler < at and is_covered(kinds, regions, id)))
     }
 
-    if inner.first_uncaught(region.start, handler.kind) >= region.end {
-      covered.add(HandlerId { region: index, handler: at })
+    if inner.first_uncaught(region.start, handler.kind) >= region.end
+        and senders.are_caught_inside(span, handler.kind) {
+      covered.add(HandlerId { region: span.region, handler: at })
     }
   }
 }
@@ -215,6 +223,28 @@ fn add_handlers<Action: Owned>(edit coverage: Coverage, kinds: Kinds, region: Re
 
     coverage.add(region.start, region.end, handler.kind)
   }
+}
+
+// Whether a region that isn't empty has a marked cleanup, or a marked handler that can be reached.
+fn is_sender<Action: Owned>(
+  kinds: Kinds,
+  regions: [Region<Action>],
+  index: Size,
+  covered: Set<HandlerId>,
+) -> Bool {
+  region = regions[index]
+  if region.cleanup is not none and region.cleanup_may_fail { return true }
+  if not region.handlers.any(handler => handler.may_fail) { return false }
+
+  for handler, first in region.first_catchers(kinds) {
+    id = HandlerId { region: index, handler }
+    if region.handlers[handler].may_fail
+        and why_unreachable(kinds, regions, id, first, covered.has(id)) is none {
+      return true
+    }
+  }
+
+  false
 }
 
 // Whether a handler's region has positions, and inner regions catch its kind at each of them.

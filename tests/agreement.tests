@@ -1,7 +1,8 @@
 import handlers { HandlerId, compile, unreachable_handlers }
 
 import ./model {
-  Plan, build, may_fail, places, search, search_move, search_signal, targets, why_hidden,
+  Plan, build, may_fail, places, reached_handlers, search, search_move, search_signal, targets,
+  why_hidden,
 }
 
 test "the table agrees with searching outward" (plan: Plan) {
@@ -9,7 +10,7 @@ test "the table agrees with searching outward" (plan: Plan) {
   flat = compile(world.kinds, world.regions)
   for position in -1..=9 {
     for kind in world.all_kinds {
-      expect flat.lookup(position, kind) == search(world, position, kind).0
+      expect flat.lookup(position, kind) == search(world, position, kind)
     }
   }
 }
@@ -79,13 +80,7 @@ test "the rows are sorted and disjoint, and the table is small" (plan: Plan) {
 
 test "a handler is reported exactly when no search ends at it" (plan: Plan) {
   world = build(plan)
-  var reached = Set<HandlerId>()
-  for position in -1..=9 {
-    for kind in world.all_kinds {
-      if search(world, position, kind).1 is some(id) { reached.add(id) }
-    }
-  }
-
+  reached = reached_handlers(world)
   var expected = List<HandlerId>()
   for index, region in world.regions {
     for handler in 0..region.handlers.size {

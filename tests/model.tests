@@ -77,24 +77,21 @@ pub fn around(world: World, position: Int) -> List<Size> {
   found
 }
 
-// Returns what happens to a signal, and which handler catches it.
-pub fn search(world: World, position: Int, kind: Kind) -> (Outcome<Int>, HandlerId?) {
+// Returns what happens to a signal at a position.
+pub fn search(world: World, position: Int, kind: Kind) -> Outcome<Int> {
   var cleanups = List<Int>()
   for index in around(world, position) {
     region = world.regions[index]
-    for at, handler in region.handlers {
+    for handler in region.handlers {
       if lineage(world, kind.id).has(handler.kind.id) {
-        return (
-          Outcome { cleanups, handler: handler.action },
-          HandlerId { region: index, handler: at },
-        )
+        return Outcome { cleanups, handler: handler.action }
       }
     }
 
     if region.cleanup is some(action) { cleanups.push(action) }
   }
 
-  (Outcome { cleanups, handler: none }, none)
+  Outcome { cleanups, handler: none }
 }
 
 // Says why a handler is never reached, given that it isn't.
@@ -167,6 +164,23 @@ pub fn search_signal(world: World, place: Place, kind: Kind) -> Route<Int> {
   }
 
   Route { cleanups, handler: none }
+}
+
+// Follows every signal that can happen, and then those of each marked handler that one ends at.
+pub fn reached_handlers(world: World) -> Set<HandlerId> {
+  var reached = Set<HandlerId>(), waiting = places(world).filter(place => place is not :handler(_))
+  while waiting.pop() is some(place) {
+    if not may_fail(world, place) { continue }
+    for kind in world.all_kinds {
+      if search_signal(world, place, kind).handler?.place is some(:handler(id))
+          and not reached.has(id) {
+        reached.add(id)
+        waiting.push(:handler(id))
+      }
+    }
+  }
+
+  reached
 }
 
 pub fn search_move(world: World, place: Place, target: Target) -> List<Call<Int>> {

@@ -88,3 +88,62 @@ test "each reason is put in words" {
 test "regions that partly overlap are refused" {
   expect reports(Kinds.new(), [catching(0, 5, []), catching(4, 6, [])]) fails :partial_overlap(0, 1)
 }
+
+// Three regions from 0 to 4, each with a cleanup and a handler for network. The lists say whose are
+// marked, and the result whose are reported.
+fn reported_of_three(marked_handlers: [Int], marked_cleanups: [Int]) -> List<Int> {
+  var kinds = Kinds.new()
+  network = kinds.add("network")
+  regions = List.filled_by(3, n => Region<Int> {
+    start: 0,
+    end: 4,
+    handlers: [Handler { kind: network, action: n, may_fail: marked_handlers.has(n) }],
+    cleanup: n,
+    cleanup_may_fail: marked_cleanups.has(n),
+  })
+
+  found = reports(kinds, regions)
+  expect found.all(((_, handler, reason)) => handler == 0 and reason == :inner_regions)
+  found.map(report => report.0)
+}
+
+test "a marked handler reaches the handlers around it, but only if it's reached itself" {
+  expect reported_of_three([], []) == [0, 1]
+  expect reported_of_three([1], []) == [0, 1]
+  expect reported_of_three([2], []) == [0]
+  expect reported_of_three([1, 2], []).is_empty()
+}
+
+test "a marked cleanup reaches the handlers around its region, and not that region's own" {
+  expect reported_of_three([], [2]) == [0]
+  expect reported_of_three([], [1]) == [1]
+}
+
+test "a mark counts for nothing on a missing cleanup, an empty region or a hidden handler" {
+  failing = Handler<Int> { kind: any_kind, action: 0, may_fail: true }
+  var regions = [
+    catching(0, 4, [any_kind]),
+    catching(0, 4, [any_kind]),
+    Region<Int> { start: 2, end: 2, handlers: [failing], cleanup: 0, cleanup_may_fail: true },
+  ]
+
+  regions[1].cleanup_may_fail = true
+  regions[1].handlers.push(failing)
+  expect reports(Kinds.new(), regions)
+    == [(0, 0, :inner_regions), (1, 1, :earlier_handler(0)), (2, 0, :empty_region)]
+}
+
+test "a failing cleanup only reaches the handlers that nothing hides on its way out" {
+  var kinds = Kinds.new()
+  io = kinds.add("io")
+  parse = kinds.add("parse")
+  regions = [
+    catching(0, 4, [io, parse]),
+    catching(0, 2, [io]),
+    Region<Int> { ..catching(0, 2, [any_kind]), cleanup: 0, cleanup_may_fail: true },
+    catching(2, 4, [any_kind]),
+    Region<Int> { start: 4, end: 6, cleanup: 0, cleanup_may_fail: true },
+  ]
+
+  expect reports(kinds, regions) == [(0, 0, :inner_regions)]
+}
