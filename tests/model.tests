@@ -5,7 +5,7 @@ import handlers {
 }
 
 pub type Position = Int where 0 <= it <= 8
-type KindNumber = Int where 0 <= it <= 4
+pub type KindNumber = Int where 0 <= it <= 4
 
 // With so few actions, different regions often have chains to share.
 type Action = Int where 0 <= it <= 2
