@@ -2,7 +2,8 @@
 A Stet package for workflow engines, small virtual machines and step runners, which need to know
 what happens when a given step fails. You supply nested ranges of positions, each with handlers for
 kinds in a hierarchy and an optional cleanup. It compiles them into a flat table that says who
-catches a signal and which cleanups run first, and it finds the handlers that can never be reached.
+catches a signal and which cleanups run first, and what runs on a jump or a return. It also finds
+the handlers that can never be reached.
 
 Add it to your program with `stet add PATH_TO_THIS_FOLDER local/handlers`.
 
@@ -37,6 +38,8 @@ key. demo/main.stet is a longer program, which also prints its table.
 | `kinds.find(name)`, `kinds.name(kind)`, `kinds.has(kind)`, `kinds.is_a(kind, ancestor)` | Read the hierarchy. |
 | `compile(kinds, regions)` | Returns a `Table`, or fails with a `Refusal` that names the regions at fault. |
 | `flat.lookup(position, kind)` | Returns the `cleanups` to run in order, and then the `handler`, or none. It fails for a kind that the hierarchy didn't have when the table was compiled. |
+| `flat.signal(place, kind)` | Like `lookup`, but from any `Place`, and each cleanup and the handler is a `Call`, with its `action` and its `place`. |
+| `flat.move(place, target)` | Returns the cleanups to run, as `Call`s, on the way to `:position(n)` or `:out`. |
 | `flat.rows`, `flat.links` | The table itself, to print or to emit. A row points to its chain's first link, and each link to the next. |
 | `unreachable_handlers(kinds, regions)` | Lists each handler that no signal can reach, and why. |
 
@@ -52,6 +55,76 @@ key. demo/main.stet is a longer program, which also prints its table.
 - A kind from another hierarchy is refused as unknown, unless this one has the same kind: one with
   the same number and name, below kinds with the same names. So `any_kind` works everywhere, and a
   hierarchy that's copied, or built again by the same calls, accepts the original's kinds.
+
+## Following a run
+A run is at a `Place`, which says which regions are open.
+
+| Place | Open regions |
+|-|-|
+| `:position(n)` | Those that cover n |
+| `:handler(HandlerId { region, handler })` | Its region, and those around that |
+| `:cleanup(region)` | Only those around its region |
+
+- A **signal** tries the open regions from the inside out. One from a handler skips all the handlers
+  of that handler's region, and leaves that region.
+- A handler or a cleanup can only signal if it's **marked**, by `may_fail: true` on its `Handler` or
+  `cleanup_may_fail: true` on its `Region`. It can then fail with any kind. When a cleanup fails,
+  drop the rest of the answer, and ask again from that cleanup's place.
+- A **move** lists the cleanups of the open regions that don't cover its target, innermost first. Use
+  it for the next step, a jump, and carrying on or retrying after a handler. A return or a cancel
+  moves `:out`, and leaves them all. A move needs no mark, and may enter regions anywhere.
+- A question is refused with the first `RunError` that applies: `:unknown_place` if the handler or
+  cleanup doesn't exist or its region is empty, `:unmarked` for a signal from one with no mark, and
+  then `:unknown_kind`.
+- `unreachable_handlers` counts the signals of marked cleanups, unless their regions are empty, and
+  of marked handlers that can themselves be reached. The table still answers questions from an
+  unreachable handler.
+
+Here's a whole runner, where `job` is your own code. demo/runner.stet has it with a job to run.
+
+```stet
+import local/handlers { Call, Kind, Place, Route, Table, Target }
+
+// What a step or a handler asks for when it's done.
+type Next = go(Target) | raise(Kind)
+
+// Returns the kind of the signal that nobody caught, if there was one.
+fn run(flat: Table<Text>, job: Job) -> Kind? {
+  var place = Place.position(0), next = job.step(0)
+  loop {
+    route = match next {
+      :go(target) => Route { cleanups: flat.move(place, target), handler: none }
+      :raise(kind) => flat.signal(place, kind)
+    }
+
+    if first_failure(route.cleanups, job) is some((cleanup, kind)) {
+      place = cleanup
+      next = :raise(kind)
+    } else if route.handler is some(handler) {
+      place = handler.place
+      next = job.handle(handler.action)
+    } else {
+      match next {
+        :go(:position(position)) => {
+          place = :position(position)
+          next = job.step(position)
+        }
+        :go(:out) => return none
+        :raise(kind) => return kind
+      }
+    }
+  }
+}
+
+// Runs cleanups until one fails. The rest are dropped, since its signal gets a new answer.
+fn first_failure(cleanups: [Call<Text>], job: Job) -> (Place, Kind)? {
+  for cleanup in cleanups {
+    if job.clean_up(cleanup.action) is some(kind) { return (cleanup.place, kind) }
+  }
+
+  none
+}
+```
 
 ## Size and speed
 For n regions, a table has at most 2n rows, and at most one link for each handler and cleanup. Chains
