@@ -12,7 +12,7 @@ table Hierarchy | leaves: Size {
   comb          | 4000
 }
 
-// Where the handlers for those kinds are. The last three put them around a row of steps.
+// Where the handlers for those kinds are. The last four put them around a row of steps.
 type Layout =
   | one_region
   | same_range
@@ -21,6 +21,7 @@ type Layout =
   | around_steps
   | nested_around_steps
   | around_gap
+  | around_failing_steps
 
 data WrongAnswer { hierarchy: Hierarchy, layout: Layout }
 
@@ -49,6 +50,16 @@ fn steps(error: Kind) -> List<Region<Int>> {
   List.filled_by(step_count, n => catching(n, n + 1, [if n % 2 == 0 { error } else { any_kind }]))
 }
 
+// One for each step, to go inside it.
+fn failing_cleanups() -> List<Region<Int>> {
+  List.filled_by(step_count, n => Region {
+    start: n,
+    end: n + 1,
+    cleanup: 0,
+    cleanup_may_fail: true,
+  })
+}
+
 // Returns the regions, and how many of their handlers are unreachable.
 fn arrange(layout: Layout, error: Kind, leaves: [Kind]) -> (List<Region<Int>>, Int) {
   count = leaves.size
@@ -61,6 +72,10 @@ fn arrange(layout: Layout, error: Kind, leaves: [Kind]) -> (List<Region<Int>>, I
     :nested_around_steps =>
       (leaves.map(leaf => catching(0, step_count, [leaf])) + steps(error), count)
     :around_gap => (steps(error) + [catching(0, step_count + 1, leaves)], 0)
+    :around_failing_steps => (
+      leaves.map(leaf => catching(0, step_count, [leaf])) + steps(error) + failing_cleanups(),
+      count,
+    )
   }
 }
 
