@@ -8,6 +8,7 @@ import ./kinds as hierarchy
 import ./nesting { Piece, are_sorted, lineage_is_the_way_out, nest, span_at, steps_in }
 import ./outward { around, is_acceptable, is_handler_of, is_reachable }
 import ./places
+import ./questions { are_cleanups_of, is_place_of, is_route_of, left_by_move, signal_error }
 import ./reach
 import ./regions as input
 import ./tree { Tree }
@@ -165,6 +166,13 @@ fn chain_at(rows: [Row], position: Int) -> chains.Chain {
 // it, and ask again from its place.
 pub fn Table.signal<Action: Owned + Copy>(self, place: Place, kind: Kind) -> Route<Action>
     fails RunError {
+  spec regions = @tree.regions
+  claim terminates
+  claim never panics
+  claim succeeds == (signal_error(@kinds, regions, place, kind) is none)
+  claim if fails places.RunError(error) { signal_error(@kinds, regions, place, kind) == error }
+  claim if succeeds { is_route_of(result, @kinds, regions, place, kind) }
+
   @tree.signal(@kinds, place, kind)
 }
 
@@ -172,6 +180,15 @@ pub fn Table.signal<Action: Owned + Copy>(self, place: Place, kind: Kind) -> Rou
 // don't cover the target, innermost first.
 pub fn Table.move<Action: Owned + Copy>(self, place: Place, target: Target) -> List<Call<Action>>
     fails RunError {
+  spec regions = @tree.regions
+  claim terminates
+  claim never panics
+  claim succeeds == is_place_of(regions, place)
+  claim if fails places.RunError(error) { error == :unknown_place(place) }
+  claim if succeeds {
+    are_cleanups_of(result, regions, left_by_move(regions, place, target))
+  }
+
   @tree.move(place, target)
 }
 
@@ -225,7 +242,7 @@ pub spec fn Table.steps_at(self, position: Int) -> [Step<Action>] {
 
 // Each position's chain has the steps of the regions around it, from the inside out.
 pub spec fn Table.is_table_of(self, kinds: Kinds, regions: [Region<Action>]) -> Bool {
-  identical(@kinds, kinds.ancestry) and every position: Int {
+  identical(@kinds, kinds.ancestry) and identical(@tree.regions, regions) and every position: Int {
     identical(
       @steps_at(position),
       chains.steps_along(regions, around(regions, regions.size, position)),

@@ -1,7 +1,7 @@
 // Works out which regions lie inside which.
 
 import ./kinds { Kinds }
-import ./outward { around, is_acceptable, is_nearer }
+import ./outward { around, encloses, is_acceptable, is_nearer }
 import ./regions { Refusal, Region, check_each }
 
 // The range of a region that isn't empty, and that region's position in the user's list.
@@ -254,6 +254,10 @@ pub spec fn Nesting.lineage(self, span: Int) -> [Int] {
   [Int(@spans[span].region)] + if @parents[span] is some(parent) { @lineage(parent) } else { [] }
 }
 
+pub spec fn Nesting.way_out(self, innermost: Size?) -> [Int] {
+  if innermost is some(span) and span < @spans.size { @lineage(span) } else { [] }
+}
+
 // From any span that covers a position, the parents lead through all the earlier ones that cover
 // it.
 proof fn lineage_has_the_open_spans<Action: Owned>(
@@ -300,4 +304,25 @@ pub proof fn lineage_is_the_way_out<Action: Owned>(
       (a, b) => is_nearer(regions, a, b),
     )
   }
+}
+
+// A span's lineage is its own region and just those around that, the nearest first.
+pub proof fn lineage_has_the_regions_around<Action: Owned>(
+  nesting: Nesting,
+  regions: [Region<Action>],
+  span: Int,
+) {
+  require are_spans_of(nesting.spans, regions), 0 <= span < nesting.spans.size
+
+  spec region = nesting.spans[span].region
+  spec outside = nesting.way_out(nesting.parents[span])
+  claim nesting.lineage(span) == [Int(region)] + outside
+  claim nesting.lineage(span).strictly_sorted((a, b) => is_nearer(regions, a, b))
+  claim outside.strictly_sorted((a, b) => is_nearer(regions, a, b))
+  claim every index in outside { encloses(regions, index, region) }
+  claim every index in 0..regions.size {
+    if encloses(regions, index, region) { outside.has(index) }
+  }
+
+  lineage_has_the_open_spans(nesting, regions, span, nesting.spans[span].start)
 }

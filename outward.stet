@@ -32,6 +32,12 @@ pub spec fn is_nearer<Action: Owned>(regions: [Region<Action>], a: Int, b: Int) 
   width_a < width_b or (width_a == width_b and a > b)
 }
 
+// Whether a region is around another, which isn't empty.
+pub spec fn encloses<Action: Owned>(regions: [Region<Action>], outer: Int, inner: Int) -> Bool {
+  is_nearer(regions, inner, outer)
+    and regions[outer].start <= regions[inner].start < regions[inner].end <= regions[outer].end
+}
+
 // Those of the first `count` regions that cover a position: each of them once, the nearest first.
 pub spec fn around<Action: Owned>(regions: [Region<Action>], count: Int, position: Int) -> [Int] {
   require 0 <= count <= regions.size

@@ -3,13 +3,14 @@
 import ./chains { equal_chains_are_one, running_is_searching, steps_from }
 import ./deletion { is_trimmed, trimming_keeps_the_answer }
 import ./handlers {
-  HandlerId, Kind, Kinds, Outcome, Refusal, Region, Table, Unreachable, compile,
-  unreachable_handlers,
+  Call, HandlerId, Kind, Kinds, Outcome, Place, Refusal, Region, Route, Table, Target, Unreachable,
+  compile, unreachable_handlers,
 }
 import ./outward {
   around, catcher, covers, is_acceptable, is_caught_inside, is_nearer, reaches, search_outward,
   search_path,
 }
+import ./questions { are_cleanups_of, can_signal, is_place_of, is_route_of, left_by_move }
 
 // The table gives the same answer as searching outward through the original regions.
 pub fn compile_and_look_up<Action: Owned + Key + Copy>(
@@ -28,6 +29,35 @@ pub fn compile_and_look_up<Action: Owned + Key + Copy>(
   compile(kinds, regions).lookup(position, kind)
 }
 
+// So it does for a signal from any place.
+pub fn compile_and_signal<Action: Owned + Key + Copy>(
+  kinds: Kinds,
+  regions: [Region<Action>],
+  place: Place,
+  kind: Kind,
+) -> Route<Action> {
+  claim succeeds
+    == (is_acceptable(kinds, regions) and can_signal(regions, place) and kinds.has(kind))
+  claim if succeeds { is_route_of(result, kinds.ancestry, regions, place, kind) }
+
+  compile(kinds, regions).signal(place, kind)
+}
+
+// And for a move.
+pub fn compile_and_move<Action: Owned + Key + Copy>(
+  kinds: Kinds,
+  regions: [Region<Action>],
+  place: Place,
+  target: Target,
+) -> List<Call<Action>> {
+  claim succeeds == (is_acceptable(kinds, regions) and is_place_of(regions, place))
+  claim if succeeds {
+    are_cleanups_of(result, regions, left_by_move(regions, place, target))
+  }
+
+  compile(kinds, regions).move(place, target)
+}
+
 // Generic code is proved for the types that it's given. The laws below give it Int, and this Text.
 pub fn with_text_actions(
   kinds: Kinds,
@@ -38,6 +68,18 @@ pub fn with_text_actions(
   claim never panics
 
   (compile_and_look_up(kinds, regions, position, kind), unreachable_handlers(kinds, regions))
+}
+
+pub fn run_with_text_actions(
+  kinds: Kinds,
+  regions: [Region<Text>],
+  place: Place,
+  kind: Kind,
+  target: Target,
+) -> (Route<Text>, List<Call<Text>>) {
+  claim never panics
+
+  (compile_and_signal(kinds, regions, place, kind), compile_and_move(kinds, regions, place, target))
 }
 
 // The laws below say what must never go wrong, without going by how the search works.
