@@ -7,14 +7,15 @@ import ./coverage { Coverage }
 import ./kinds { Kind, Kinds, descent_is_transitive }
 import ./nesting { Span, are_spans_of, is_in_order, is_nested, nest }
 import ./outward {
-  catcher, covers, is_acceptable, is_caught_inside, is_handler_of, is_reachable, is_sound, reaches,
+  can_send, catcher, covers, encloses, is_acceptable, is_caught_between, is_caught_inside,
+  is_handler_of, is_reachable, is_sound, reaches, reaches_from,
 }
 import ./regions { HandlerId, Refusal, Region }
 import ./senders { Senders }
 
 // Why a handler is never reached: its region has no positions, or the given handler of the same
-// region catches its kind first, or regions inside it catch its kind at every position. If several
-// apply, it's the first of those.
+// region catches its kind first, or regions inside it catch its kind at every position, and from
+// every handler and cleanup that can fail. If several apply, it's the first of those.
 pub type Reason = empty_region | earlier_handler(Size) | inner_regions
 
 pub data Unreachable { id: HandlerId, reason: Reason }
@@ -110,6 +111,16 @@ fn why_unreachable<Action: Owned>(
     own_kind_reaches(kinds, regions, position, signal, id)
   }
 
+  prove every sender in 0..regions.size {
+    every signal: Kind {
+      if reaches_from(kinds, regions, sender, signal, id) {
+        reaches_from(kinds, regions, sender, kind, id)
+      }
+    }
+  } by {
+    own_kind_reaches_from(kinds, regions, sender, signal, id)
+  }
+
   if region.start == region.end { return :empty_region }
   if first_catcher < id.handler { return :earlier_handler(first_catcher) }
   if is_hidden_inside { :inner_regions } else { none }
@@ -143,6 +154,22 @@ fn find_covered<Action: Owned>(
           and any i in at..spans.size { spans[i].region == id.region })
     }
 
+    invariant identical(senders.coverage.kinds, kinds.ancestry)
+    invariant are_senders_from(kinds, regions, spans, at, senders.spans)
+    invariant every n, sender in senders.spans {
+      every kind: Kind {
+        senders.catches(n, kind) == is_caught_around(kinds, regions, spans, at, sender.region, kind)
+      }
+    }
+
+    prove every kind: Kind {
+      (every n, sender in senders.spans {
+        if sender.start < span.end { senders.catches(n, kind) }
+      }) == are_senders_caught(kinds, regions, span.region, kind)
+    } by {
+      later_senders_are_inside(kinds, regions, spans, at, senders, kind)
+    }
+
     prove every position in span.start..span.end {
       every kind: Kind {
         coverage.catches(position, kind)
@@ -154,7 +181,21 @@ fn find_covered<Action: Owned>(
 
     add_covered(edit covered, kinds, regions, span, coverage, senders)
     add_handlers(edit coverage, kinds, regions[span.region])
-    for handler in regions[span.region].handlers { senders.catch_inside(span, handler.kind) }
+    catch_senders(edit senders, kinds, span, regions[span.region])
+    prove every sender in senders.spans {
+      (sender.start < span.end) == encloses(regions, span.region, sender.region)
+    }
+
+    prove every n, sender in senders.spans {
+      every kind: Kind {
+        senders.catches(n, kind) == is_caught_around(kinds, regions, spans, at, sender.region, kind)
+      }
+    }
+
+    prove every kind: Kind {
+      not is_caught_around(kinds, regions, spans, at, span.region, kind)
+    }
+
     if is_sender(kinds, regions, span.region, covered) { senders.add(span) }
   }
 
@@ -177,6 +218,13 @@ fn add_covered<Action: Owned>(
     every kind: Kind {
       inner.catches(position, kind) == is_caught_inside(kinds, regions, index, position, kind)
     }
+  }
+
+  proved require identical(senders.coverage.kinds, kinds.ancestry)
+  proved require every kind: Kind {
+    (every n, sender in senders.spans {
+      if sender.start < span.end { senders.catches(n, kind) }
+    }) == are_senders_caught(kinds, regions, index, kind)
   }
 
   claim every id: HandlerId {
@@ -225,6 +273,38 @@ fn add_handlers<Action: Owned>(edit coverage: Coverage, kinds: Kinds, region: Re
   }
 }
 
+fn catch_senders<Action: Owned>(
+  edit senders: Senders,
+  kinds: Kinds,
+  span: Span,
+  region: Region<Action>,
+) {
+  proved require is_sound(kinds, region) and identical(senders.coverage.kinds, kinds.ancestry)
+  claim senders.spans == old senders.spans and identical(senders.coverage.kinds, kinds.ancestry)
+  claim every n, sender in senders.spans {
+    every kind: Kind {
+      senders.catches(n, kind)
+        == ((old senders).catches(n, kind)
+          or (sender.start < span.end and catcher(kinds, region, kind) is not none))
+    }
+  }
+
+  for at, handler in region.handlers {
+    invariant senders.spans == old senders.spans
+      and identical(senders.coverage.kinds, kinds.ancestry)
+    invariant every n, sender in senders.spans {
+      every kind: Kind {
+        senders.catches(n, kind)
+          == ((old senders).catches(n, kind)
+            or (sender.start < span.end
+              and any i in 0..at { kinds.descends(kind, region.handlers[i].kind) }))
+      }
+    }
+
+    senders.catch_inside(span, handler.kind)
+  }
+}
+
 // Whether a region that isn't empty has a marked cleanup, or a marked handler that can be reached.
 fn is_sender<Action: Owned>(
   kinds: Kinds,
@@ -232,11 +312,24 @@ fn is_sender<Action: Owned>(
   index: Size,
   covered: Set<HandlerId>,
 ) -> Bool {
+  proved require index < regions.size and is_acceptable(kinds, regions)
+  proved require every id: HandlerId {
+    if id.region == index { covered.has(id) == is_covered(kinds, regions, id) }
+  }
+
+  claim result == can_send(kinds, regions, index)
+
   region = regions[index]
   if region.cleanup is not none and region.cleanup_may_fail { return true }
   if not region.handlers.any(handler => handler.may_fail) { return false }
 
   for handler, first in region.first_catchers(kinds) {
+    invariant every id: HandlerId {
+      if id.region == index and id.handler < handler and region.handlers[id.handler].may_fail {
+        not is_reachable(kinds, regions, id)
+      }
+    }
+
     id = HandlerId { region: index, handler }
     if region.handlers[handler].may_fail
         and why_unreachable(kinds, regions, id, first, covered.has(id)) is none {
@@ -247,12 +340,65 @@ fn is_sender<Action: Owned>(
   false
 }
 
-// Whether a handler's region has positions, and inner regions catch its kind at each of them.
+// Whether a handler's region has positions, and inner regions catch its kind at each of them, and
+// from each sender.
 spec fn is_covered<Action: Owned>(kinds: Kinds, regions: [Region<Action>], id: HandlerId) -> Bool {
   if not is_handler_of(regions, id) { return false }
   region = regions[id.region]
-  region.start < region.end and every position in region.start..region.end {
-    is_caught_inside(kinds, regions, id.region, position, region.handlers[id.handler].kind)
+  kind = region.handlers[id.handler].kind
+  region.start < region.end
+    and are_senders_caught(kinds, regions, id.region, kind)
+    and every position in region.start..region.end {
+      is_caught_inside(kinds, regions, id.region, position, kind)
+    }
+}
+
+// Whether a kind never gets to a region from the handlers and cleanups inside it.
+spec fn are_senders_caught<Action: Owned>(
+  kinds: Kinds,
+  regions: [Region<Action>],
+  index: Int,
+  kind: Kind,
+) -> Bool {
+  every sender in 0..regions.size {
+    if encloses(regions, index, sender) and can_send(kinds, regions, sender) {
+      is_caught_between(kinds, regions, sender, index, kind)
+    }
+  }
+}
+
+// Whether the senders are just those of the spans from the given one on that can send a signal.
+spec fn are_senders_from<Action: Owned>(
+  kinds: Kinds,
+  regions: [Region<Action>],
+  spans: [Span],
+  first: Int,
+  senders: [Span],
+) -> Bool {
+  require first >= 0
+
+  (every sender in senders {
+    can_send(kinds, regions, sender.region) and any i in first..spans.size { spans[i] == sender }
+  })
+    and every i in first..spans.size {
+      if can_send(kinds, regions, spans[i].region) { senders.has(spans[i]) }
+    }
+}
+
+// Whether any span from the given one on catches a sender's signal.
+spec fn is_caught_around<Action: Owned>(
+  kinds: Kinds,
+  regions: [Region<Action>],
+  spans: [Span],
+  first: Int,
+  sender: Int,
+  kind: Kind,
+) -> Bool {
+  require first >= 0
+
+  any i in first..spans.size {
+    encloses(regions, spans[i].region, sender)
+      and catcher(kinds, regions[spans[i].region], kind) is not none
   }
 }
 
@@ -285,6 +431,37 @@ proof fn later_spans_are_inside<Action: Owned>(
   require 0 <= at < spans.size, spans[at].start <= position < spans[at].end
   claim is_caught_from(kinds, regions, spans, at + 1, position, kind)
     == is_caught_inside(kinds, regions, spans[at].region, position, kind)
+}
+
+proof fn later_senders_are_inside<Action: Owned>(
+  kinds: Kinds,
+  regions: [Region<Action>],
+  spans: [Span],
+  at: Int,
+  senders: Senders,
+  kind: Kind,
+) {
+  require are_spans_of(spans, regions), is_in_order(spans), is_nested(spans, spans.size)
+  require 0 <= at < spans.size, are_senders_from(kinds, regions, spans, at + 1, senders.spans)
+  require every n, sender in senders.spans {
+    senders.catches(n, kind) == is_caught_around(kinds, regions, spans, at + 1, sender.region, kind)
+  }
+
+  spec span = spans[at]
+  claim (every n, sender in senders.spans {
+    if sender.start < span.end { senders.catches(n, kind) }
+  }) == are_senders_caught(kinds, regions, span.region, kind)
+
+  prove every i in 0..spans.size {
+    encloses(regions, span.region, spans[i].region) == (at < i and spans[i].start < span.end)
+  }
+
+  prove every sender in 0..regions.size {
+    if encloses(regions, span.region, sender) {
+      is_caught_around(kinds, regions, spans, at + 1, sender, kind)
+        == is_caught_between(kinds, regions, sender, span.region, kind)
+    }
+  }
 }
 
 spec fn is_before(id: HandlerId, region: Int, handler: Int) -> Bool {
@@ -327,6 +504,25 @@ proof fn own_kind_reaches<Action: Owned>(
 
   spec kind = regions[id.region].handlers[id.handler].kind
   claim reaches(kinds, regions, position, kind, id)
+
+  prove every wider: Kind {
+    if kinds.descends(kind, wider) { kinds.descends(signal, wider) }
+  } by {
+    descent_is_transitive(kinds.ancestry, signal, kind, wider)
+  }
+}
+
+proof fn own_kind_reaches_from<Action: Owned>(
+  kinds: Kinds,
+  regions: [Region<Action>],
+  sender: Int,
+  signal: Kind,
+  id: HandlerId,
+) {
+  require reaches_from(kinds, regions, sender, signal, id)
+
+  spec kind = regions[id.region].handlers[id.handler].kind
+  claim reaches_from(kinds, regions, sender, kind, id)
 
   prove every wider: Kind {
     if kinds.descends(kind, wider) { kinds.descends(signal, wider) }
