@@ -10,7 +10,12 @@ import ./outward {
   around, catcher, covers, is_acceptable, is_caught_inside, is_nearer, reaches, search_outward,
   search_path,
 }
+import ./places
 import ./questions { are_cleanups_of, can_signal, is_place_of, is_route_of, left_by_move }
+import ./runs {
+  a_cleanup_pays_the_first, a_move_pays_its_way, a_position_owes_its_regions, a_route_pays_its_way,
+  owed_after, owed_at, pays_first,
+}
 
 // The table gives the same answer as searching outward through the original regions.
 pub fn compile_and_look_up<Action: Owned + Key + Copy>(
@@ -161,6 +166,89 @@ pub fn cleanups_are_exact(
 
   proof search_lists_the_regions_left(kinds, regions, around(regions, regions.size, position), kind)
   compile_and_look_up(kinds, regions, position, kind).cleanups
+}
+
+pub type Question = signal(Kind) | move(Target)
+
+// What a run asks next, and which of that answer's cleanups fails, if one does.
+pub data Turn { question: Question, failing: Size? }
+
+// Whatever a run asks and whatever fails, it only ever runs the cleanup of the innermost region
+// that it has entered and not yet cleaned up, and none is owed once it's over. This returns the
+// places that it visits, and whether it went out or had a signal that wasn't caught.
+pub fn runs_clean_up_once(
+  kinds: Kinds,
+  regions: [Region<Int>],
+  start: Int,
+  turns: [Turn],
+) -> (List<Place>, Bool) {
+  claim if succeeds {
+    owed_after(regions, result.0) is some(owed) and (owed.is_empty() or not result.1)
+  }
+
+  claim if fails places.RunError(error) { error is not :unknown_place(_) }
+
+  flat = compile(kinds, regions)
+  var place = Place.position(start), visited: List<Place> = [place]
+  proof a_position_owes_its_regions(regions, place)
+  for turn in turns {
+    invariant is_place_of(regions, place)
+      and owed_after(regions, visited) == some(owed_at(regions, place))
+
+    route = match turn.question {
+      :signal(kind) => flat.signal(place, kind)
+      :move(target) => Route { cleanups: flat.move(place, target), handler: none }
+    }
+
+    proof if turn.question is :signal(kind) {
+      a_route_pays_its_way(kinds, regions, place, kind, route)
+    } else if turn.question is :move(target) {
+      a_move_pays_its_way(kinds, regions, place, target, route.cleanups)
+    }
+
+    if turn.failing is some(at) and at < route.cleanups.size {
+      visit_cleanups(kinds, regions, route.cleanups[..at + 1], edit place, edit visited)
+      continue
+    }
+
+    visit_cleanups(kinds, regions, route.cleanups, edit place, edit visited)
+    if route.handler is some(call) {
+      place = copy call.place
+    } else if turn.question is :move(:position(position)) {
+      place = :position(position)
+    } else {
+      return (visited, true)
+    }
+
+    proof a_position_owes_its_regions(regions, place)
+    visited.push(place)
+  }
+
+  (visited, false)
+}
+
+fn visit_cleanups(
+  kinds: Kinds,
+  regions: [Region<Int>],
+  calls: [Call<Int>],
+  edit place: Place,
+  edit visited: List<Place>,
+) {
+  spec owed = owed_at(regions, old place)
+  proved require is_acceptable(kinds, regions) and is_place_of(regions, place)
+  proved require pays_first(calls, owed_at(regions, place))
+    and owed_after(regions, visited) == some(owed_at(regions, place))
+  claim is_place_of(regions, place) and owed_at(regions, place) == owed[calls.size..]
+  claim owed_after(regions, visited) == some(owed_at(regions, place))
+
+  for at, call in calls {
+    invariant is_place_of(regions, place) and owed_at(regions, place) == owed[at..]
+    invariant owed_after(regions, visited) == some(owed_at(regions, place))
+
+    proof a_cleanup_pays_the_first(kinds, regions, place, call.place)
+    place = call.place
+    visited.push(place)
+  }
 }
 
 // Deleting all the reported handlers, or any of them, changes no answer and causes no refusal.
