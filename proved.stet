@@ -7,14 +7,17 @@ import ./handlers {
   compile, unreachable_handlers,
 }
 import ./outward {
-  around, catcher, covers, is_acceptable, is_caught_inside, is_nearer, reaches, search_outward,
-  search_path,
+  around, catcher, covers, is_acceptable, is_caught_inside, is_handler_of, is_nearer, reaches,
+  search_outward, search_path,
 }
 import ./places
-import ./questions { are_cleanups_of, can_signal, is_place_of, is_route_of, left_by_move }
+import ./questions {
+  a_position_opens_its_regions, a_route_ends_where_the_search_does, ends_at, has_cleanup, is_source,
+  reachable_from_a_source, are_cleanups_of, can_signal, is_place_of, is_route_of, left_by_move,
+}
 import ./runs {
-  a_cleanup_pays_the_first, a_move_pays_its_way, a_position_owes_its_regions, a_route_pays_its_way,
-  owed_after, owed_at, pays_first,
+  a_cleanup_pays_the_first, a_move_pays_its_way, a_route_pays_its_way, owed_after, owed_at,
+  pays_first,
 }
 
 // The table gives the same answer as searching outward through the original regions.
@@ -61,6 +64,29 @@ pub fn compile_and_move<Action: Owned + Key + Copy>(
   }
 
   compile(kinds, regions).move(place, target)
+}
+
+// From a position, a signal gets the same actions as a lookup.
+pub fn signal_agrees_with_lookup(
+  kinds: Kinds,
+  regions: [Region<Int>],
+  position: Int,
+  kind: Kind,
+) -> (Route<Int>, Outcome<Int>) {
+  claim succeeds == (is_acceptable(kinds, regions) and kinds.has(kind))
+  claim if succeeds {
+    result.0.cleanups.map(call => call.action) == result.1.cleanups
+      and result.0.handler?.action == result.1.handler
+  }
+
+  spec path = around(regions, regions.size, position)
+  proof a_position_opens_its_regions(regions, :position(position))
+  proof search_stops_at_first_catcher(kinds, regions, path, kind)
+  proof search_cleans_up_to_first_catcher(kinds, regions, path, kind)
+  (
+    compile_and_signal(kinds, regions, :position(position), kind),
+    compile_and_look_up(kinds, regions, position, kind),
+  )
 }
 
 // Generic code is proved for the types that it's given. The laws below give it Int, and this Text.
@@ -168,6 +194,43 @@ pub fn cleanups_are_exact(
   compile_and_look_up(kinds, regions, position, kind).cleanups
 }
 
+// The table sends a signal to a handler just when the search ends there. And a handler is left out
+// of the report just when some search does, from a place that can signal and isn't reported itself.
+pub fn reports_agree_with_signals(
+  kinds: Kinds,
+  regions: [Region<Int>],
+  place: Place,
+  kind: Kind,
+  id: HandlerId,
+) -> (Route<Int>, List<Unreachable>) {
+  claim if succeeds {
+    (result.0.handler?.place == Place.handler(id)) == ends_at(kinds, regions, place, kind, id)
+  }
+
+  claim if succeeds and is_handler_of(regions, id) {
+    (not is_reported(result.1, :handler(id))) == any source: Place {
+      can_signal(regions, source)
+        and not is_reported(result.1, source)
+        and any signal: Kind { ends_at(kinds, regions, source, signal, id) }
+    }
+  }
+
+  route = compile_and_signal(kinds, regions, place, kind)
+  reports = unreachable_handlers(kinds, regions)
+  proof a_route_ends_where_the_search_does(kinds, regions, place, kind, route, id)
+  proof reachable_from_a_source(kinds, regions, id)
+  prove every source: Place {
+    is_source(kinds, regions, source)
+      == (can_signal(regions, source) and not is_reported(reports, source))
+  }
+
+  (route, reports)
+}
+
+spec fn is_reported(reports: [Unreachable], place: Place) -> Bool {
+  place is :handler(id) and reports.any(report => report.id == id)
+}
+
 pub type Question = signal(Kind) | move(Target)
 
 // What a run asks next, and which of that answer's cleanups fails, if one does.
@@ -190,7 +253,7 @@ pub fn runs_clean_up_once(
 
   flat = compile(kinds, regions)
   var place = Place.position(start), visited: List<Place> = [place]
-  proof a_position_owes_its_regions(regions, place)
+  proof a_position_opens_its_regions(regions, place)
   for turn in turns {
     invariant is_place_of(regions, place)
       and owed_after(regions, visited) == some(owed_at(regions, place))
@@ -220,7 +283,7 @@ pub fn runs_clean_up_once(
       return (visited, true)
     }
 
-    proof a_position_owes_its_regions(regions, place)
+    proof a_position_opens_its_regions(regions, place)
     visited.push(place)
   }
 
@@ -293,6 +356,27 @@ proof fn search_stops_at_first_catcher(
 
   if path.size > 0 {
     search_stops_at_first_catcher(kinds, regions, path[1..], kind)
+  }
+}
+
+proof fn search_cleans_up_to_first_catcher(
+  kinds: Kinds,
+  regions: [Region<Int>],
+  path: [Int],
+  kind: Kind,
+) {
+  require every index in path { 0 <= index < regions.size }
+  decreases path.size
+
+  spec cleanups = search_path(kinds, regions, path, kind).cleanups
+  spec depth =
+    path.find_where(index => catcher(kinds, regions[index], kind) is not none) else path.size
+  spec due = path[..depth].filter(index => has_cleanup(regions, index))
+  claim cleanups.size == due.size
+    and every at, index in due { regions[index].cleanup == cleanups[at] }
+
+  if path.size > 0 {
+    search_cleans_up_to_first_catcher(kinds, regions, path[1..], kind)
   }
 }
 

@@ -2,11 +2,11 @@
 // this is compiled.
 
 import ./kinds { Kind, Kinds }
-import ./outward { around, encloses, is_acceptable, is_nearer }
+import ./outward { around, is_acceptable, is_nearer }
 import ./places { Call, Place, Route, Target }
 import ./questions {
   are_cleanups_of, catcher_from, covers_target, has_cleanup, is_open, is_place_of, is_route_of,
-  left_by_move, open_at,
+  left_by_move, open_at, open_regions_nest,
 }
 import ./regions { Region }
 
@@ -38,25 +38,6 @@ pub spec fn owed_at(regions: [Region<Int>], place: Place) -> [Int] {
 pub spec fn pays_first(calls: [Call<Int>], owed: [Int]) -> Bool {
   calls.size <= owed.size
     and every at, call in calls { call.place is :cleanup(region) and region == owed[at] }
-}
-
-pub proof fn open_regions_nest(kinds: Kinds, regions: [Region<Int>], place: Place, inner: Int) {
-  require is_acceptable(kinds, regions), is_place_of(regions, place), is_open(regions, place, inner)
-  claim regions[inner].start < regions[inner].end
-  claim every outer in 0..regions.size {
-    encloses(regions, outer, inner)
-      == (is_open(regions, place, outer) and is_nearer(regions, inner, outer))
-  }
-}
-
-pub proof fn a_position_owes_its_regions(regions: [Region<Int>], place: Place) {
-  claim if place is :position(position) {
-    open_at(regions, place) == around(regions, regions.size, position)
-  }
-
-  if place is :position(position) {
-    filter_all(around(regions, regions.size, position), index => is_open(regions, place, index))
-  }
 }
 
 pub proof fn a_cleanup_pays_the_first(
