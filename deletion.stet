@@ -2,7 +2,14 @@
 // this is compiled.
 
 import ./kinds { Kind, Kinds }
-import ./outward { around, catcher, is_acceptable, reaches, search_outward, search_path }
+import ./outward {
+  around, catcher, encloses, is_acceptable, is_nearer, reaches, search_outward, search_path,
+}
+import ./places { Call, Place, Route, Target }
+import ./questions {
+  are_cleanups_of, can_signal, catcher_from, covers_target, has_cleanup, is_open, is_place_of,
+  is_route_of, left_by_move, open_at,
+}
 import ./regions { Handler, HandlerId, Region }
 
 // Whether `trimmed` is the same regions, but for the handlers that `deleted` names.
@@ -15,6 +22,7 @@ pub spec fn is_trimmed<Action: Owned>(
     trimmed[index].start == region.start
       and trimmed[index].end == region.end
       and identical(trimmed[index].cleanup, region.cleanup)
+      and trimmed[index].cleanup_may_fail == region.cleanup_may_fail
       and identical(trimmed[index].handlers, remaining(region.handlers, index, deleted))
   }
 }
@@ -36,6 +44,32 @@ pub spec fn remaining<Action: Owned>(
 
 spec fn is_deleted(deleted: [HandlerId], region: Int, handler: Int) -> Bool {
   deleted.any(id => id.region == region and id.handler == handler)
+}
+
+// A handler's number once those before it have been deleted.
+spec fn renumbered(deleted: [HandlerId], region: Int, handler: Int) -> Int {
+  range_list(0, handler).count(at => not is_deleted(deleted, region, at))
+}
+
+// Whether a place isn't deleted, and `moved` is its name in the trimmed regions.
+pub spec fn is_same_place(deleted: [HandlerId], place: Place, moved: Place) -> Bool {
+  :handler(id) = place else return moved == place
+  not is_deleted(deleted, id.region, id.handler)
+    and moved is :handler(new)
+    and new.region == id.region
+    and new.handler == renumbered(deleted, id.region, id.handler)
+}
+
+// Whether two routes have the same cleanups, and then the same handler.
+pub spec fn is_same_route(deleted: [HandlerId], before: Route<Int>, after: Route<Int>) -> Bool {
+  before.cleanups == after.cleanups
+    and if before.handler is some(call) {
+      after.handler is some(moved)
+        and moved.action == call.action
+        and is_same_place(deleted, call.place, moved.place)
+    } else {
+      after.handler is none
+    }
 }
 
 pub proof fn trimming_keeps_the_answer<Action: Owned>(
@@ -117,7 +151,9 @@ proof fn trimming_keeps_the_catcher<Action: Owned>(
   spec found = kept.find_where(handler => kinds.descends(kind, handler.kind))
   claim if handlers.find_where(handler => kinds.descends(kind, handler.kind)) is some(at) {
     is_deleted(deleted, region, at)
-      or (found is some(moved) and identical(kept[moved], handlers[at]))
+      or (found is some(moved)
+        and identical(kept[moved], handlers[at])
+        and moved == renumbered(deleted, region, at))
   } else {
     found is none
   }
@@ -125,4 +161,149 @@ proof fn trimming_keeps_the_catcher<Action: Owned>(
   if handlers.size > 0 {
     trimming_keeps_the_catcher(kinds, handlers[..handlers.size - 1], region, deleted, kind)
   }
+}
+
+proof fn trimming_keeps_a_handler(
+  handlers: [Handler<Int>],
+  region: Int,
+  deleted: [HandlerId],
+  at: Int,
+) {
+  require 0 <= at < handlers.size, not is_deleted(deleted, region, at)
+  decreases handlers.size
+  claim remaining(handlers, region, deleted).get(renumbered(deleted, region, at)) == handlers[at]
+
+  if at < handlers.size - 1 {
+    trimming_keeps_a_handler(handlers[..handlers.size - 1], region, deleted, at)
+  }
+}
+
+pub proof fn trimming_keeps_a_place(
+  kinds: Kinds,
+  regions: [Region<Int>],
+  deleted: [HandlerId],
+  trimmed: [Region<Int>],
+  place: Place,
+  moved: Place,
+) {
+  require is_trimmed(regions, deleted, trimmed),
+    is_place_of(regions, place),
+    is_same_place(deleted, place, moved)
+  claim if is_acceptable(kinds, regions) { is_acceptable(kinds, trimmed) }
+  claim is_place_of(trimmed, moved) and can_signal(trimmed, moved) == can_signal(regions, place)
+  claim open_at(trimmed, moved) == open_at(regions, place)
+
+  if place is :handler(id) {
+    trimming_keeps_a_handler(regions[id.region].handlers, id.region, deleted, id.handler)
+  }
+
+  prove is_place_of(trimmed, moved)
+  prove every index in 0..regions.size {
+    is_open(trimmed, moved, index) == is_open(regions, place, index)
+  }
+
+  same_members_sorted(
+    open_at(trimmed, moved),
+    open_at(regions, place),
+    (a, b) => is_nearer(regions, a, b),
+  )
+}
+
+proof fn trimming_keeps_the_cleanups(
+  regions: [Region<Int>],
+  deleted: [HandlerId],
+  trimmed: [Region<Int>],
+  left: [Int],
+  before: [Call<Int>],
+  after: [Call<Int>],
+) {
+  require is_trimmed(regions, deleted, trimmed)
+  claim if are_cleanups_of(before, regions, left) and are_cleanups_of(after, trimmed, left) {
+    before == after
+  }
+
+  filter_same(left, index => has_cleanup(regions, index), index => has_cleanup(trimmed, index))
+}
+
+pub proof fn trimming_keeps_a_move(
+  regions: [Region<Int>],
+  deleted: [HandlerId],
+  trimmed: [Region<Int>],
+  place: Place,
+  moved: Place,
+  target: Target,
+  before: [Call<Int>],
+  after: [Call<Int>],
+) {
+  require is_trimmed(regions, deleted, trimmed),
+    is_place_of(regions, place),
+    is_place_of(trimmed, moved)
+  require open_at(trimmed, moved) == open_at(regions, place)
+  require are_cleanups_of(before, regions, left_by_move(regions, place, target))
+  require are_cleanups_of(after, trimmed, left_by_move(trimmed, moved, target))
+  claim before == after
+
+  filter_same(
+    open_at(regions, place),
+    index => not covers_target(regions, index, target),
+    index => not covers_target(trimmed, index, target),
+  )
+  trimming_keeps_the_cleanups(
+    regions,
+    deleted,
+    trimmed,
+    left_by_move(regions, place, target),
+    before,
+    after,
+  )
+}
+
+// A route only changes if the handler that it ends at is deleted.
+pub proof fn trimming_keeps_a_route(
+  kinds: Kinds,
+  regions: [Region<Int>],
+  deleted: [HandlerId],
+  trimmed: [Region<Int>],
+  place: Place,
+  moved: Place,
+  kind: Kind,
+  before: Route<Int>,
+  after: Route<Int>,
+) {
+  require is_trimmed(regions, deleted, trimmed),
+    is_place_of(regions, place),
+    is_place_of(trimmed, moved)
+  require is_same_place(deleted, place, moved), open_at(trimmed, moved) == open_at(regions, place)
+  require is_route_of(before, kinds.ancestry, regions, place, kind)
+  require is_route_of(after, kinds.ancestry, trimmed, moved, kind)
+  require every id in deleted { before.handler?.place != Place.handler(id) }
+  claim is_same_route(deleted, before, after)
+
+  path = open_at(regions, place)
+  prove every index in 0..regions.size {
+    if catcher_from(kinds.ancestry, regions, place, kind, index) is none {
+      catcher_from(kinds.ancestry, trimmed, moved, kind, index) is none
+    }
+  } by {
+    trimming_keeps_the_catcher(kinds, regions[index].handlers, index, deleted, kind)
+  }
+
+  found =
+    path.find_where(index => catcher_from(kinds.ancestry, regions, place, kind, index) is not none)
+  if found is some(depth) {
+    trimming_keeps_the_catcher(kinds, regions[path[depth]].handlers, path[depth], deleted, kind)
+    prove catcher_from(kinds.ancestry, trimmed, moved, kind, path[depth]) is not none
+  }
+
+  prove found == path.find_where(
+    index => catcher_from(kinds.ancestry, trimmed, moved, kind, index) is not none
+  )
+  trimming_keeps_the_cleanups(
+    regions,
+    deleted,
+    trimmed,
+    path[..found else path.size],
+    before.cleanups,
+    after.cleanups,
+  )
 }

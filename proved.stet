@@ -1,7 +1,10 @@
 // The package's promises, stated about the calls that a user makes. This file is only here for its
 // proofs, and users can't import it.
 import ./chains { equal_chains_are_one, running_is_searching, steps_from }
-import ./deletion { is_trimmed, trimming_keeps_the_answer }
+import ./deletion {
+  is_same_place, is_same_route, is_trimmed, trimming_keeps_a_move, trimming_keeps_a_place,
+  trimming_keeps_a_route, trimming_keeps_the_answer,
+}
 import ./handlers {
   Call, HandlerId, Kind, Kinds, Outcome, Place, Refusal, Region, Route, Table, Target, Unreachable,
   compile, unreachable_handlers,
@@ -335,6 +338,70 @@ pub fn deleting_reports_is_safe(
     compile_and_look_up(kinds, regions, position, kind),
     compile_and_look_up(kinds, trimmed, position, kind),
   )
+}
+
+// Nor does it change a run. Take two runs at the same place, which isn't a reported handler, one in
+// the regions and one in the trimmed regions. A signal takes both through the same cleanups to the
+// same handler, which isn't reported either, so the same holds for their next question.
+pub fn deleting_reports_keeps_signals(
+  kinds: Kinds,
+  regions: [Region<Int>],
+  deleted: [HandlerId],
+  trimmed: [Region<Int>],
+  place: Place,
+  moved: Place,
+  kind: Kind,
+) -> (List<Unreachable>, Route<Int>, Route<Int>) {
+  proved require is_trimmed(regions, deleted, trimmed)
+  proved require is_place_of(regions, place) and is_same_place(deleted, place, moved)
+  claim succeeds
+    == (is_acceptable(kinds, regions) and can_signal(regions, place) and kinds.has(kind))
+  claim if succeeds
+      and deleted.all(id => result.0.any(report => report.id == id))
+      and not is_reported(result.0, place) {
+    is_same_route(deleted, result.1, result.2)
+      and if result.1.handler is some(call) { not is_reported(result.0, call.place) }
+  }
+
+  proof trimming_keeps_a_place(kinds, regions, deleted, trimmed, place, moved)
+  reports = unreachable_handlers(kinds, regions)
+  before = compile_and_signal(kinds, regions, place, kind)
+  after = compile_and_signal(kinds, trimmed, moved, kind)
+  proof if before.handler?.place is some(:handler(id)) {
+    a_route_ends_where_the_search_does(kinds, regions, place, kind, before, id)
+    reachable_from_a_source(kinds, regions, id)
+    prove if not is_reported(reports, place) {
+      is_source(kinds, regions, place) and not is_reported(reports, :handler(id))
+    }
+  }
+
+  proof if every id in deleted { before.handler?.place != Place.handler(id) } {
+    trimming_keeps_a_route(kinds, regions, deleted, trimmed, place, moved, kind, before, after)
+  }
+
+  (reports, before, after)
+}
+
+// And a move takes both through the same cleanups, whichever handlers are deleted.
+pub fn deleting_handlers_keeps_moves(
+  kinds: Kinds,
+  regions: [Region<Int>],
+  deleted: [HandlerId],
+  trimmed: [Region<Int>],
+  place: Place,
+  moved: Place,
+  target: Target,
+) -> (List<Call<Int>>, List<Call<Int>>) {
+  proved require is_trimmed(regions, deleted, trimmed)
+  proved require is_place_of(regions, place) and is_same_place(deleted, place, moved)
+  claim succeeds == is_acceptable(kinds, regions)
+  claim if succeeds { result.0 == result.1 }
+
+  proof trimming_keeps_a_place(kinds, regions, deleted, trimmed, place, moved)
+  before = compile_and_move(kinds, regions, place, target)
+  after = compile_and_move(kinds, trimmed, moved, target)
+  proof trimming_keeps_a_move(regions, deleted, trimmed, place, moved, target, before, after)
+  (before, after)
 }
 
 proof fn search_stops_at_first_catcher(
