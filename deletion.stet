@@ -197,7 +197,6 @@ pub proof fn trimming_keeps_a_place(
     trimming_keeps_a_handler(regions[id.region].handlers, id.region, deleted, id.handler)
   }
 
-  prove is_place_of(trimmed, moved)
   prove every index in 0..regions.size {
     is_open(trimmed, moved, index) == is_open(regions, place, index)
   }
@@ -284,8 +283,6 @@ pub proof fn trimming_keeps_a_route(
     if catcher_from(kinds.ancestry, regions, place, kind, index) is none {
       catcher_from(kinds.ancestry, trimmed, moved, kind, index) is none
     }
-  } by {
-    trimming_keeps_the_catcher(kinds, regions[index].handlers, index, deleted, kind)
   }
 
   found =

@@ -323,6 +323,4 @@ pub proof fn lineage_has_the_regions_around<Action: Owned>(
   claim every index in 0..regions.size {
     if encloses(regions, index, region) { outside.has(index) }
   }
-
-  lineage_has_the_open_spans(nesting, regions, span, nesting.spans[span].start)
 }

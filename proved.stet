@@ -222,10 +222,6 @@ pub fn reports_agree_with_signals(
   reports = unreachable_handlers(kinds, regions)
   proof a_route_ends_where_the_search_does(kinds, regions, place, kind, route, id)
   proof reachable_from_a_source(kinds, regions, id)
-  prove every source: Place {
-    is_source(kinds, regions, source)
-      == (can_signal(regions, source) and not is_reported(reports, source))
-  }
 
   (route, reports)
 }
@@ -370,9 +366,6 @@ pub fn deleting_reports_keeps_signals(
   proof if before.handler?.place is some(:handler(id)) {
     a_route_ends_where_the_search_does(kinds, regions, place, kind, before, id)
     reachable_from_a_source(kinds, regions, id)
-    prove if not is_reported(reports, place) {
-      is_source(kinds, regions, place) and not is_reported(reports, :handler(id))
-    }
   }
 
   proof if every id in deleted { before.handler?.place != Place.handler(id) } {

@@ -172,10 +172,6 @@ pub proof fn a_position_opens_its_regions(regions: [Region<Int>], place: Place) 
   claim if place is :position(position) {
     open_at(regions, place) == around(regions, regions.size, position)
   }
-
-  if place is :position(position) {
-    filter_all(around(regions, regions.size, position), index => is_open(regions, place, index))
-  }
 }
 
 pub proof fn a_route_ends_where_the_search_does(
@@ -201,19 +197,12 @@ pub proof fn a_route_ends_where_the_search_does(
     }
 
     prove route.handler is some(call)
-        and call.place is :handler(found)
-        and ends_at(kinds, regions, place, kind, found) by {
-      cases place
-    }
+      and call.place is :handler(found)
+      and ends_at(kinds, regions, place, kind, found)
 
     prove if ends_at(kinds, regions, place, kind, id) {
       path.has(id.region) and not is_nearer(regions, path[depth], id.region)
     }
-  }
-
-  prove if ends_at(kinds, regions, place, kind, id) {
-    is_open(regions, place, id.region)
-      and catcher_from(kinds.ancestry, regions, place, kind, id.region) == id.handler
   }
 }
 

@@ -290,8 +290,6 @@ fn catch_senders<Action: Owned>(
   }
 
   for at, handler in region.handlers {
-    invariant senders.spans == old senders.spans
-      and identical(senders.coverage.kinds, kinds.ancestry)
     invariant every n, sender in senders.spans {
       every kind: Kind {
         senders.catches(n, kind)
@@ -452,6 +450,7 @@ proof fn later_senders_are_inside<Action: Owned>(
     if sender.start < span.end { senders.catches(n, kind) }
   }) == are_senders_caught(kinds, regions, span.region, kind)
 
+  // The spans inside this one are the later ones that start before it ends.
   prove every i in 0..spans.size {
     encloses(regions, span.region, spans[i].region) == (at < i and spans[i].start < span.end)
   }

@@ -89,7 +89,6 @@ pub proof fn a_route_pays_its_way(
       path[depth..],
       (a, b) => is_nearer(regions, a, b),
     )
-    filter_join(path[..depth], path[depth..], index => has_cleanup(regions, index))
   }
 }
 

@@ -52,13 +52,7 @@ pub fn Senders.are_caught_inside(self, span: Span, kind: Kind) -> Bool {
   }
 
   outside = @count_outside(span)
-  if outside == @spans.size { return true }
-  uncaught = @coverage.first_uncaught(-@spans.size, kind)
-  prove if uncaught < -outside {
-    @spans[-1 - uncaught].start < span.end and not @catches(-1 - uncaught, kind)
-  }
-
-  uncaught >= -outside
+  outside == @spans.size or @coverage.first_uncaught(-@spans.size, kind) >= -outside
 }
 
 fn Senders.count_outside(self, span: Span) -> Size {
