@@ -130,19 +130,26 @@ fn first_failure(cleanups: [Call<Text>], job: Job) -> (Place, Kind)? {
 For n regions, a table has at most 2n rows, and at most one link for each handler and cleanup. Chains
 that end with the same steps share those links, and neighbors with the same chain share a row.
 
+For signals and moves, a table keeps a copy of the regions and how they nest. With Int actions and
+one handler each, that's about 200 bytes a region, or as much again as the rows and links. An answer
+is a binary search, or none from a handler or a cleanup, and then a walk through just the regions
+that it passes. Compiling a million nested regions and moving through all their 2 million positions
+takes 0.5 s.
+
 A table also keeps 24 bytes for each kind in its hierarchy, which compiling has to copy. So if you
 have thousands of kinds and thousands of functions, give each function its own range of positions,
 and compile them into one table.
 
-Compiling takes O(n log n) time plus a hash lookup for each handler and cleanup, which is about 0.6 s
+Compiling takes O(n log n) time plus a hash lookup for each handler and cleanup, which is about 0.7 s
 for a million regions. A lookup is a binary search and a walk along one chain, or about 0.4 µs in
 that table when the first handler catches. Each handler on the way costs a walk up the hierarchy.
-Finding unreachable handlers took 0.3 to 0.5 s at that size. It sorts the regions, and then for each
+Finding unreachable handlers took 0.3 to 0.6 s at that size. It sorts the regions, and then for each
 handler it does a few searches for each kind above the handler's own. So only a very deep hierarchy
 slows it down: with a handler for each kind of a chain that's 30,000 deep, it takes 3 s.
 
 ## What's proved
-outward.stet defines the outward search, and proved.stet states the laws that span several calls.
+outward.stet and questions.stet define the outward search, and proved.stet states the laws that span
+several calls.
 
 **Lookups**
 - A lookup in a compiled table gives the same cleanups and handler as searching outward through the
@@ -152,6 +159,16 @@ outward.stet defines the outward search, and proved.stet states the laws that sp
   apart, this law gives each region its own number as its cleanup.) †
 - The handler is for the signal's kind or one above it, in a region around the position. There is
   none only if no such handler exists. †
+
+**Signals and moves**
+- From any place, a signal or a move gives the same actions and places, in the same order, as
+  searching the original regions.
+- A question is refused exactly when one of the three `RunError`s applies, and with the first.
+- From a position, a signal gets the same actions as a lookup. †
+- In any run that follows the answers, whichever handlers and cleanups fail, the cleanup that runs
+  is always that of the innermost region that was entered and not yet cleaned up. No step runs
+  outside such a region, and none is left once the run goes out or a signal is uncaught. So a
+  cleanup runs exactly once for each entry. runs.stet keeps that account. †
 
 **Refusals**
 - Regions are refused exactly in the three cases above, and a refusal names a real fault.
@@ -164,12 +181,17 @@ outward.stet defines the outward search, and proved.stet states the laws that sp
 - Chains with the same steps start at the same link, so chains that end alike share their ends. †
 
 **Unreachable handlers**
-- A handler is reported exactly when no search, for any position and kind, ends at it.
+- A handler is reported exactly when no search ends at it, for any kind, from a position, a marked
+  cleanup of a region that isn't empty, or a marked handler that can itself be reached.
+- `signal` gives a handler exactly when that search ends at it. †
 - Each is reported once, in the order given, with the first reason that's true of it: its region is
   empty, an earlier handler there is the first to catch its kind, or inner regions catch that kind
   at every position.
 - Deleting all the reported handlers, or any of them, leaves regions that compile and that give the
   same answer to every lookup. deletion.stet says what deleting means. †
+- From any place but a reported handler, each signal and move also gives the same actions after
+  that, and never leads to a reported handler. This is proved for one question at a time, and whole
+  runs are compared in tests. †
 
 **Kinds**
 - `add` makes one new kind below the given parent, and fails only for a taken name or an unknown
@@ -178,8 +200,8 @@ outward.stet defines the outward search, and proved.stet states the laws that sp
 - `name` refuses a kind as unknown exactly when it isn't in the hierarchy.
 - `is_a` is true exactly when going from parent to parent leads from the one kind to the other.
 
-Compiling, looking up and finding unreachable handlers always end, and never panic, unless memory
-runs out.
+Compiling, lookups, signals, moves and finding unreachable handlers always end, and never panic,
+unless memory runs out.
 
 ### Where the proofs stop
 - They're checked for Int actions, and all but those marked † for Text too. The code only copies,
@@ -190,6 +212,7 @@ runs out.
   someone who chooses the names would have to try about 2^64 of them to find two with one hash.
 - Nothing is proved about time or memory, apart from the number of rows and links.
 
-These are also only tested: the wording of messages, and that nothing is reported once the reported
-handlers are all deleted. The tests also compare the package with a plain search on generated
-regions, run it on a million regions, and limit its time and memory when there are many kinds.
+These are also only tested: the wording of messages, the runner above, that marks don't change the
+rows or links, and that nothing is reported once the reported handlers are all deleted. The tests
+also compare the package with a plain search on generated regions, follow generated runs, run it on
+a million regions, and limit its time and memory when there are many kinds.
