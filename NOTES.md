@@ -1,11 +1,10 @@
 # Notes
 
 ## Open questions about the spec
-- **Does "existing programs work unchanged" cover a pattern that lists every field?** We take it that
-  it doesn't. A mark is a new field of `Handler` and of `Region`, with a default, so code that builds
-  or reads them is unaffected. But a pattern such as `Handler { kind, action }` won't compile until
-  it ends with `..`. The other way is a separate list of marks by number, and then deleting a
-  reported handler would silently move a mark to its neighbor.
+- **What reason should the report give when several handlers hide one between them?** That can now
+  happen, as when "network but not timeout" and "timeout" come before "network". The ticket doesn't
+  say, so we keep the three reasons, and they speak of the handler's own kind: here, that handler 0
+  is the first to catch network. They don't name whoever catches the kinds below it.
 
 ## Rules that must always hold
 1. Every answer is the one that searching my original regions gives, for every place, kind and
@@ -15,27 +14,35 @@
 3. In any run that follows the answers until it goes out or a signal is uncaught, each time a region
    is entered its cleanup runs exactly once, innermost first, even when handlers and cleanups fail.
 4. A handler only gets signals of its own kind, or of a kind below it, from inside its own region.
+   It never gets one of a kind that it leaves out, or of a kind below that.
    A kind from another hierarchy is never taken for a different kind that has its number.
 5. Regions that partly overlap are refused, and regions that nest properly never are.
 6. A handler is reported as unreachable exactly when no signal can reach it, so deleting what's
    reported never changes the actions of any run. Signals come from positions, from marked cleanups
    of regions that aren't empty, and from marked handlers that can themselves be reached.
 7. The rows are sorted and disjoint, and the table stays small: nesting never copies a chain, and
-   the rest only grows in step with the regions, handlers and cleanups.
+   the rest only grows in step with the regions, handlers, cleanups and kinds left out.
 8. An answer takes a search, plus time for the regions that it passes, however many others are open.
+9. Where no handler leaves anything out, rows, links and answers are as if handlers had no such list.
 
 ## Other rules
-- If regions have several faults, the refusal names one. Backward ranges and unknown kinds come
+- If regions have several faults, the refusal names one. Backward ranges and faults of handlers come
   first, in the order of the list, with a region's range before its handlers. Then come overlaps,
   from left to right by where the shared positions begin. Of those that begin together, it names the
   outermost region that starts there, and the innermost one that this sticks out of.
+- Of one handler's faults, its own kind being unknown comes first, then an unknown kind that it
+  leaves out, and then one that isn't strictly below its own, wherever each is in its list.
 - A refusal for an overlap names the region that starts first, and then the other.
-- An empty region overlaps nothing, but its handlers' kinds are still checked, and its handlers are
-  reported as unreachable.
+- An empty region overlaps nothing, but its handlers' kinds are still checked, with those that they
+  leave out, and its handlers are reported as unreachable.
 - Two nested regions with equal cleanups each have theirs listed, so that value appears twice.
 - Unreachable handlers are listed in the order that they were given. They don't stop a compile, and
   they stay in the table's chains.
 - Names of kinds are compared exactly, so "io" and "IO" are different kinds.
 - Marks don't change the rows or the links. A link can serve several regions, so its handler is
   never marked.
+- A link keeps the kinds left out in the order given, with any repeats. So two handlers only share a
+  link if their lists are equal, even where they catch the same kinds.
 - A cleanup's mark counts for nothing in a region that has no cleanup, and isn't refused.
+- A new field with a default isn't a breaking change, though a pattern that lists every field may
+  need changing.
