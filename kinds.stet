@@ -135,6 +135,13 @@ pub fn Kinds.is_a(self, kind: Kind, ancestor: Kind) -> Bool {
 // How many kinds there are. Their ids count up to this.
 pub fn Ancestry.size(self) -> Size { @entries.size }
 
+// The id of a kind's parent, given the kind's own.
+pub fn Ancestry.parent_id(self, id: Size) -> Size {
+  proved require 0 < id < @entries.size
+
+  @entries[id].parent
+}
+
 pub fn Ancestry.has(self, kind: Kind) -> Bool {
   kind.id < @entries.size and @entries[kind.id].stamp == kind.stamp
 }
