@@ -161,29 +161,6 @@ pub fn Ancestry.is_a(self, kind: Kind, ancestor: Kind) -> Bool {
   @kind_at(at) == ancestor
 }
 
-// Returns a kind and each kind above it, going from parent to parent up to the root.
-pub fn Ancestry.lineage(self, kind: Kind) -> List<Kind> {
-  proved require @has(kind)
-  claim result.first() == kind and result.last() == any_kind
-  claim every i in 1..result.size { @parent_of(result[i - 1]) == result[i] }
-  claim every above: Kind { result.has(above) == @descends(kind, above) }
-
-  var lineage: List<Kind> = [kind], at = kind
-  while at.id > 0 {
-    invariant @has(at) and lineage.first() == kind and lineage.last() == at
-    invariant every above: Kind {
-      @descends(kind, above) == (lineage.has(above) or @descends(at, above))
-    }
-
-    decreases at.id
-
-    at = @kind_at(@entries[at.id].parent)
-    lineage.push(at)
-  }
-
-  lineage
-}
-
 fn Ancestry.kind_at(self, id: Size) -> Kind {
   proved require id < @entries.size
 

@@ -8,15 +8,6 @@ test "a kind is itself and each of its ancestors, and nothing else" {
   expect not kinds.is_a(io, timeout) and not kinds.is_a(any_kind, io)
 }
 
-test "a kind's lineage leads up to the root" {
-  var kinds = Kinds.new()
-  io = kinds.add("io")
-  _ = kinds.add("parse")
-  timeout = kinds.add("timeout", io)
-  expect kinds.ancestry.lineage(timeout) == [timeout, io, any_kind]
-  expect kinds.ancestry.lineage(any_kind) == [any_kind]
-}
-
 test "kinds are found by name" {
   var kinds = Kinds.new()
   io = kinds.add("io")

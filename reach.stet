@@ -1,17 +1,12 @@
-// Finds the handlers that no signal can reach.
-//
-// Whatever catches a kind also catches the kinds below it. So if any signal reaches a handler, then
-// one of the handler's own kind does, and that's the only kind that has to be tried.
+// Finds the handlers that no signal can reach, by working out which kinds get to each region, from
+// the inside out. A set of kinds is kept as ranges of their numbers.
 
-import ./coverage { Coverage }
-import ./kinds { Kind, Kinds, descent_is_transitive }
-import ./nesting { Span, are_spans_of, is_in_order, is_nested, nest }
-import ./outward {
-  can_send, catcher, covers, encloses, is_acceptable, is_caught_between, is_caught_inside,
-  is_handler_of, is_reachable, is_sound, reaches, reaches_from,
-}
-import ./regions { HandlerId, Refusal, Region }
-import ./senders { Senders }
+import ./kinds { Kinds, any_kind }
+import ./nesting { Nesting, nest }
+import ./numbering { Numbering }
+import ./outward { catcher, is_acceptable, is_caught_inside, is_handler_of, is_reachable }
+import ./range_map { RangeMap, RangeSet, union }
+import ./regions { Handler, HandlerId, Refusal, Region }
 
 // Why a handler is never reached: its region has no positions, or the given handler of the same
 // region catches its kind first, or regions inside it catch its kind at every position, and from
@@ -66,17 +61,25 @@ pub fn find_unreachable<Action: Owned>(kinds: Kinds, regions: [Region<Action>]) 
     are_in_given_order(result) and every report in result { report.is_true_of(kinds, regions) }
   }
 
-  covered = find_covered(kinds, regions, nest(kinds, regions).spans)
+  nesting = nest(kinds, regions)
+  numbering = Numbering.new(kinds.ancestry)
+  hidden = find_hidden(numbering, regions, nesting)
   var found = List<Unreachable>()
   for index, region in regions {
-    for handler, first in region.first_catchers(kinds) {
-      invariant are_exact_up_to(kinds, regions, found, index, handler)
+    // The last handler comes before no other, and most regions have just the one.
+    catchers = first_catchers(numbering, region.handlers[..max(region.handlers.size - 1, 0)])
+    for at, handler in region.handlers {
+      invariant are_exact_up_to(kinds, regions, found, index, at)
       invariant are_in_given_order(found) and every report in found {
-        report.is_true_of(kinds, regions) and is_before(report.id, index, handler)
+        report.is_true_of(kinds, regions) and is_before(report.id, index, at)
       }
 
-      id = HandlerId { region: index, handler }
-      if why_unreachable(kinds, regions, id, first, covered.has(id)) is some(reason) {
+      id = HandlerId { region: index, handler: at }
+      if region.start == region.end {
+        found.push(Unreachable { id, reason: :empty_region })
+      } else if hidden.has(id) {
+        first = catchers.get(numbering.number(handler.kind)) else at
+        reason: Reason = if first < at { :earlier_handler(first) } else { :inner_regions }
         found.push(Unreachable { id, reason })
       }
     }
@@ -85,382 +88,70 @@ pub fn find_unreachable<Action: Owned>(kinds: Kinds, regions: [Region<Action>]) 
   found
 }
 
-fn why_unreachable<Action: Owned>(
-  kinds: Kinds,
-  regions: [Region<Action>],
-  id: HandlerId,
-  first_catcher: Size,
-  is_hidden_inside: Bool,
-) -> Reason? {
-  proved require is_handler_of(regions, id) and is_acceptable(kinds, regions)
-  proved require catcher(kinds, regions[id.region], regions[id.region].handlers[id.handler].kind)
-    == first_catcher
-  proved require is_hidden_inside == is_covered(kinds, regions, id)
-  claim (result is none) == is_reachable(kinds, regions, id)
-  claim if result is some(reason) { Unreachable { id, reason }.is_true_of(kinds, regions) }
-
-  region = regions[id.region]
-  kind = region.handlers[id.handler].kind
-  prove every position: Int {
-    every signal: Kind {
-      if reaches(kinds, regions, position, signal, id) {
-        reaches(kinds, regions, position, kind, id)
-      }
-    }
-  } by {
-    own_kind_reaches(kinds, regions, position, signal, id)
-  }
-
-  prove every sender in 0..regions.size {
-    every signal: Kind {
-      if reaches_from(kinds, regions, sender, signal, id) {
-        reaches_from(kinds, regions, sender, kind, id)
-      }
-    }
-  } by {
-    own_kind_reaches_from(kinds, regions, sender, signal, id)
-  }
-
-  if region.start == region.end { return :empty_region }
-  if first_catcher < id.handler { return :earlier_handler(first_catcher) }
-  if is_hidden_inside { :inner_regions } else { none }
+// Maps each kind's number to the position of the first handler that catches it.
+fn first_catchers<Action: Owned>(
+  numbering: Numbering,
+  handlers: [Handler<Action>],
+) -> RangeMap<Size> {
+  var catchers = RangeMap<Size>.new()
+  for at, handler in reverse handlers { catchers.put(numbering.range(handler.kind), at) }
+  catchers
 }
 
-// Finds the handlers whose kind is caught by inner regions wherever a signal can start. It goes
-// through the spans backward, so when it gets to one, it has only seen those inside it or to its
-// right, and already knows which of their handlers can be reached.
-fn find_covered<Action: Owned>(
-  kinds: Kinds,
+// Finds the unreachable handlers of the regions that aren't empty. It goes through the spans
+// backward, so when it gets to one, it knows which kinds escape from those inside it.
+fn find_hidden<Action: Owned>(
+  numbering: Numbering,
   regions: [Region<Action>],
-  spans: [Span],
+  nesting: Nesting,
 ) -> Set<HandlerId> {
-  proved require is_acceptable(kinds, regions) and are_spans_of(spans, regions)
-  proved require is_in_order(spans) and is_nested(spans, spans.size)
-  claim every id: HandlerId { result.has(id) == is_covered(kinds, regions, id) }
+  // Every kind gets to a span that's innermost at some position. For the others, `waiting` has the
+  // kinds that have escaped from their children so far.
+  var gets_all = List.filled(nesting.spans.size, false), waiting = Map<Size, RangeSet>()
+  for piece in nesting.pieces() { gets_all[piece.span] = true }
 
-  var covered = Set<HandlerId>(), coverage = Coverage.new(kinds.ancestry)
-  var senders = Senders.new(kinds.ancestry)
-  for at, span in reverse spans {
-    invariant every position: Int {
-      every kind: Kind {
-        coverage.catches(position, kind)
-          == is_caught_from(kinds, regions, spans, at, position, kind)
-      }
+  var hidden = Set<HandlerId>()
+  for at, span in reverse nesting.spans {
+    // The regions may be in any order, and waiting for them to load would double the time.
+    if at >= 16 {
+      regions.prefetch(nesting.spans[at - 16].region)
+      regions[nesting.spans[at - 8].region].handlers.prefetch(0)
     }
 
-    invariant every id: HandlerId {
-      covered.has(id)
-        == (is_covered(kinds, regions, id)
-          and any i in at..spans.size { spans[i].region == id.region })
+    var signals = waiting.swap_remove(at) else RangeSet.new()
+    if gets_all[at] { signals.put(numbering.range(any_kind), ()) }
+    can_fail = try_handlers(numbering, regions, span.region, edit signals, edit hidden)
+    parent = nesting.parents[at] else continue
+    if can_fail {
+      gets_all[parent] = true
+    } else if not gets_all[parent] {
+      waiting[parent] = union(signals, waiting.swap_remove(parent) else RangeSet.new())
     }
-
-    invariant identical(senders.coverage.kinds, kinds.ancestry)
-    invariant are_senders_from(kinds, regions, spans, at, senders.spans)
-    invariant every n, sender in senders.spans {
-      every kind: Kind {
-        senders.catches(n, kind) == is_caught_around(kinds, regions, spans, at, sender.region, kind)
-      }
-    }
-
-    prove every kind: Kind {
-      (every n, sender in senders.spans {
-        if sender.start < span.end { senders.catches(n, kind) }
-      }) == are_senders_caught(kinds, regions, span.region, kind)
-    } by {
-      later_senders_are_inside(kinds, regions, spans, at, senders, kind)
-    }
-
-    prove every position in span.start..span.end {
-      every kind: Kind {
-        coverage.catches(position, kind)
-          == is_caught_inside(kinds, regions, span.region, position, kind)
-      }
-    } by {
-      later_spans_are_inside(kinds, regions, spans, at, position, kind)
-    }
-
-    add_covered(edit covered, kinds, regions, span, coverage, senders)
-    add_handlers(edit coverage, kinds, regions[span.region])
-    catch_senders(edit senders, kinds, span, regions[span.region])
-    prove every sender in senders.spans {
-      (sender.start < span.end) == encloses(regions, span.region, sender.region)
-    }
-
-    prove every n, sender in senders.spans {
-      every kind: Kind {
-        senders.catches(n, kind) == is_caught_around(kinds, regions, spans, at, sender.region, kind)
-      }
-    }
-
-    prove every kind: Kind {
-      not is_caught_around(kinds, regions, spans, at, span.region, kind)
-    }
-
-    if is_sender(kinds, regions, span.region, covered) { senders.add(span) }
   }
 
-  covered
+  hidden
 }
 
-// Adds those of one region's handlers that are covered.
-fn add_covered<Action: Owned>(
-  edit covered: Set<HandlerId>,
-  kinds: Kinds,
-  regions: [Region<Action>],
-  span: Span,
-  inner: Coverage,
-  senders: Senders,
-) {
-  spec index = span.region
-  proved require index < regions.size and regions[index].start < regions[index].end
-  proved require is_sound(kinds, regions[index]) and identical(inner.kinds, kinds.ancestry)
-  proved require every position in regions[index].start..regions[index].end {
-    every kind: Kind {
-      inner.catches(position, kind) == is_caught_inside(kinds, regions, index, position, kind)
-    }
-  }
-
-  proved require identical(senders.coverage.kinds, kinds.ancestry)
-  proved require every kind: Kind {
-    (every n, sender in senders.spans {
-      if sender.start < span.end { senders.catches(n, kind) }
-    }) == are_senders_caught(kinds, regions, index, kind)
-  }
-
-  claim every id: HandlerId {
-    covered.has(id)
-      == ((old covered).has(id) or (id.region == index and is_covered(kinds, regions, id)))
-  }
-
-  region = regions[span.region]
-  for at, handler in region.handlers {
-    invariant every id: HandlerId {
-      covered.has(id)
-        == ((old covered).has(id)
-          or (id.region == index and id.handler < at and is_covered(kinds, regions, id)))
-    }
-
-    if inner.first_uncaught(region.start, handler.kind) >= region.end
-        and senders.are_caught_inside(span, handler.kind) {
-      covered.add(HandlerId { region: span.region, handler: at })
-    }
-  }
-}
-
-fn add_handlers<Action: Owned>(edit coverage: Coverage, kinds: Kinds, region: Region<Action>) {
-  proved require is_sound(kinds, region) and identical(coverage.kinds, kinds.ancestry)
-  proved require region.start < region.end and region.start <= coverage.left
-  claim identical(coverage.kinds, kinds.ancestry) and region.start <= coverage.left
-  claim every position: Int {
-    every kind: Kind {
-      coverage.catches(position, kind)
-        == ((old coverage).catches(position, kind)
-          or (covers(region, position) and catcher(kinds, region, kind) is not none))
-    }
-  }
-
-  for at, handler in region.handlers {
-    invariant every position: Int {
-      every kind: Kind {
-        coverage.catches(position, kind)
-          == ((old coverage).catches(position, kind)
-            or (covers(region, position)
-              and any i in 0..at { kinds.descends(kind, region.handlers[i].kind) }))
-      }
-    }
-
-    coverage.add(region.start, region.end, handler.kind)
-  }
-}
-
-fn catch_senders<Action: Owned>(
-  edit senders: Senders,
-  kinds: Kinds,
-  span: Span,
-  region: Region<Action>,
-) {
-  proved require is_sound(kinds, region) and identical(senders.coverage.kinds, kinds.ancestry)
-  claim senders.spans == old senders.spans and identical(senders.coverage.kinds, kinds.ancestry)
-  claim every n, sender in senders.spans {
-    every kind: Kind {
-      senders.catches(n, kind)
-        == ((old senders).catches(n, kind)
-          or (sender.start < span.end and catcher(kinds, region, kind) is not none))
-    }
-  }
-
-  for at, handler in region.handlers {
-    invariant every n, sender in senders.spans {
-      every kind: Kind {
-        senders.catches(n, kind)
-          == ((old senders).catches(n, kind)
-            or (sender.start < span.end
-              and any i in 0..at { kinds.descends(kind, region.handlers[i].kind) }))
-      }
-    }
-
-    senders.catch_inside(span, handler.kind)
-  }
-}
-
-// Whether a region that isn't empty has a marked cleanup, or a marked handler that can be reached.
-fn is_sender<Action: Owned>(
-  kinds: Kinds,
+// Takes the kinds that a region catches out of those that get to it, and notes each handler that
+// gets none. Returns whether the region has a marked cleanup, or a marked handler that gets some.
+fn try_handlers<Action: Owned>(
+  numbering: Numbering,
   regions: [Region<Action>],
   index: Size,
-  covered: Set<HandlerId>,
+  edit signals: RangeSet,
+  edit hidden: Set<HandlerId>,
 ) -> Bool {
-  proved require index < regions.size and is_acceptable(kinds, regions)
-  proved require every id: HandlerId {
-    if id.region == index { covered.has(id) == is_covered(kinds, regions, id) }
-  }
-
-  claim result == can_send(kinds, regions, index)
-
   region = regions[index]
-  if region.cleanup is not none and region.cleanup_may_fail { return true }
-  if not region.handlers.any(handler => handler.may_fail) { return false }
-
-  for handler, first in region.first_catchers(kinds) {
-    invariant every id: HandlerId {
-      if id.region == index and id.handler < handler and region.handlers[id.handler].may_fail {
-        not is_reachable(kinds, regions, id)
-      }
-    }
-
-    id = HandlerId { region: index, handler }
-    if region.handlers[handler].may_fail
-        and why_unreachable(kinds, regions, id, first, covered.has(id)) is none {
-      return true
+  var can_fail = region.cleanup is not none and region.cleanup_may_fail
+  for at, handler in region.handlers {
+    if not signals.remove(numbering.range(handler.kind)) {
+      hidden.add(HandlerId { region: index, handler: at })
+    } else if handler.may_fail {
+      can_fail = true
     }
   }
 
-  false
-}
-
-// Whether a handler's region has positions, and inner regions catch its kind at each of them, and
-// from each sender.
-spec fn is_covered<Action: Owned>(kinds: Kinds, regions: [Region<Action>], id: HandlerId) -> Bool {
-  if not is_handler_of(regions, id) { return false }
-  region = regions[id.region]
-  kind = region.handlers[id.handler].kind
-  region.start < region.end
-    and are_senders_caught(kinds, regions, id.region, kind)
-    and every position in region.start..region.end {
-      is_caught_inside(kinds, regions, id.region, position, kind)
-    }
-}
-
-// Whether a kind never gets to a region from the handlers and cleanups inside it.
-spec fn are_senders_caught<Action: Owned>(
-  kinds: Kinds,
-  regions: [Region<Action>],
-  index: Int,
-  kind: Kind,
-) -> Bool {
-  every sender in 0..regions.size {
-    if encloses(regions, index, sender) and can_send(kinds, regions, sender) {
-      is_caught_between(kinds, regions, sender, index, kind)
-    }
-  }
-}
-
-// Whether the senders are just those of the spans from the given one on that can send a signal.
-spec fn are_senders_from<Action: Owned>(
-  kinds: Kinds,
-  regions: [Region<Action>],
-  spans: [Span],
-  first: Int,
-  senders: [Span],
-) -> Bool {
-  require first >= 0
-
-  (every sender in senders {
-    can_send(kinds, regions, sender.region) and any i in first..spans.size { spans[i] == sender }
-  })
-    and every i in first..spans.size {
-      if can_send(kinds, regions, spans[i].region) { senders.has(spans[i]) }
-    }
-}
-
-// Whether any span from the given one on catches a sender's signal.
-spec fn is_caught_around<Action: Owned>(
-  kinds: Kinds,
-  regions: [Region<Action>],
-  spans: [Span],
-  first: Int,
-  sender: Int,
-  kind: Kind,
-) -> Bool {
-  require first >= 0
-
-  any i in first..spans.size {
-    encloses(regions, spans[i].region, sender)
-      and catcher(kinds, regions[spans[i].region], kind) is not none
-  }
-}
-
-// Whether any span from the given one on catches a signal.
-spec fn is_caught_from<Action: Owned>(
-  kinds: Kinds,
-  regions: [Region<Action>],
-  spans: [Span],
-  first: Int,
-  position: Int,
-  kind: Kind,
-) -> Bool {
-  require first >= 0, are_spans_of(spans, regions)
-
-  any i in first..spans.size {
-    covers(regions[spans[i].region], position)
-      and catcher(kinds, regions[spans[i].region], kind) is not none
-  }
-}
-
-proof fn later_spans_are_inside<Action: Owned>(
-  kinds: Kinds,
-  regions: [Region<Action>],
-  spans: [Span],
-  at: Int,
-  position: Int,
-  kind: Kind,
-) {
-  require are_spans_of(spans, regions), is_in_order(spans), is_nested(spans, spans.size)
-  require 0 <= at < spans.size, spans[at].start <= position < spans[at].end
-  claim is_caught_from(kinds, regions, spans, at + 1, position, kind)
-    == is_caught_inside(kinds, regions, spans[at].region, position, kind)
-}
-
-proof fn later_senders_are_inside<Action: Owned>(
-  kinds: Kinds,
-  regions: [Region<Action>],
-  spans: [Span],
-  at: Int,
-  senders: Senders,
-  kind: Kind,
-) {
-  require are_spans_of(spans, regions), is_in_order(spans), is_nested(spans, spans.size)
-  require 0 <= at < spans.size, are_senders_from(kinds, regions, spans, at + 1, senders.spans)
-  require every n, sender in senders.spans {
-    senders.catches(n, kind) == is_caught_around(kinds, regions, spans, at + 1, sender.region, kind)
-  }
-
-  spec span = spans[at]
-  claim (every n, sender in senders.spans {
-    if sender.start < span.end { senders.catches(n, kind) }
-  }) == are_senders_caught(kinds, regions, span.region, kind)
-
-  // The spans inside this one are the later ones that start before it ends.
-  prove every i in 0..spans.size {
-    encloses(regions, span.region, spans[i].region) == (at < i and spans[i].start < span.end)
-  }
-
-  prove every sender in 0..regions.size {
-    if encloses(regions, span.region, sender) {
-      is_caught_around(kinds, regions, spans, at + 1, sender, kind)
-        == is_caught_between(kinds, regions, sender, span.region, kind)
-    }
-  }
+  can_fail
 }
 
 spec fn is_before(id: HandlerId, region: Int, handler: Int) -> Bool {
@@ -489,43 +180,5 @@ pub spec fn are_exact_up_to<Action: Owned>(
       == (is_handler_of(regions, id)
         and is_before(id, region, handler)
         and not is_reachable(kinds, regions, id))
-  }
-}
-
-proof fn own_kind_reaches<Action: Owned>(
-  kinds: Kinds,
-  regions: [Region<Action>],
-  position: Int,
-  signal: Kind,
-  id: HandlerId,
-) {
-  require reaches(kinds, regions, position, signal, id)
-
-  spec kind = regions[id.region].handlers[id.handler].kind
-  claim reaches(kinds, regions, position, kind, id)
-
-  prove every wider: Kind {
-    if kinds.descends(kind, wider) { kinds.descends(signal, wider) }
-  } by {
-    descent_is_transitive(kinds.ancestry, signal, kind, wider)
-  }
-}
-
-proof fn own_kind_reaches_from<Action: Owned>(
-  kinds: Kinds,
-  regions: [Region<Action>],
-  sender: Int,
-  signal: Kind,
-  id: HandlerId,
-) {
-  require reaches_from(kinds, regions, sender, signal, id)
-
-  spec kind = regions[id.region].handlers[id.handler].kind
-  claim reaches_from(kinds, regions, sender, kind, id)
-
-  prove every wider: Kind {
-    if kinds.descends(kind, wider) { kinds.descends(signal, wider) }
-  } by {
-    descent_is_transitive(kinds.ancestry, signal, kind, wider)
   }
 }

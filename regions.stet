@@ -1,7 +1,7 @@
 // The regions that a user supplies, and the reasons to refuse them.
 
 import ./kinds { Kind, Kinds }
-import ./outward { catcher, crosses, is_nearer, is_sound }
+import ./outward { crosses, is_nearer, is_sound }
 
 // Catches signals of its kind, and of every kind below that. The action is the user's own value,
 // such as a step's name or an address to jump to. One that's marked as `may_fail` can send a signal
@@ -16,39 +16,6 @@ pub data Region<Action: Owned> {
   handlers: List<Handler<Action>> = [],
   cleanup: Action? = none,
   cleanup_may_fail: Bool = false,
-}
-
-// For each of the region's handlers, returns the position of the first one that catches its kind.
-pub fn Region.first_catchers(self, kinds: Kinds) -> List<Size> {
-  proved require is_sound(kinds, self)
-  claim result.size == @handlers.size
-  claim every at, handler in @handlers { catcher(kinds, self, handler.kind) == result[at] }
-
-  var catchers = List<Size>(), first_for = Map<Kind, Size>()
-  for at, handler in @handlers {
-    invariant catchers.size == at
-    invariant every kind, first in first_for { first < at and @handlers[first].kind == kind }
-    invariant every done in 0..at {
-      first_for.get(@handlers[done].kind) is some(first) and first <= done
-    }
-
-    lineage = kinds.ancestry.lineage(handler.kind)
-    var first = at
-    for height, above in lineage {
-      invariant 0 <= first <= at and kinds.descends(handler.kind, @handlers[first].kind)
-      invariant every earlier in 0..first {
-        every i in 0..height { lineage[i] != @handlers[earlier].kind }
-      }
-
-      if first_for.get(above) is some(earlier) { first = min(first, earlier) }
-    }
-
-    prove catcher(kinds, self, handler.kind) == first
-    catchers.push(first)
-    if not first_for.has(handler.kind) { first_for[handler.kind] = at }
-  }
-
-  catchers
 }
 
 // How many handlers and cleanups a region has.
