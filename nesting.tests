@@ -87,6 +87,10 @@ test "refusals say what's wrong" {
   expect "{Refusal.partial_overlap(3, 0)}" == "regions 3 and 0 partly overlap"
   expect "{Refusal.unknown_kind(HandlerId { region: 4, handler: 1 })}"
     == "handler 1 of region 4 is for an unknown kind"
+  expect "{Refusal.left_out_unknown(HandlerId { region: 4, handler: 1 })}"
+    == "handler 1 of region 4 leaves out an unknown kind"
+  expect "{Refusal.left_out_not_below(HandlerId { region: 4, handler: 1 })}"
+    == "handler 1 of region 4 leaves out a kind that isn't below its own"
 }
 
 // Each piece's range, and the region that's innermost there.

@@ -2,7 +2,7 @@
 // these terms. None of this is compiled, and it shares no logic with the code that it judges.
 
 import ./kinds { Kind, Kinds }
-import ./regions { HandlerId, Region }
+import ./regions { Handler, HandlerId, Region }
 
 pub spec fn covers<Action: Owned>(region: Region<Action>, position: Int) -> Bool {
   region.start <= position < region.end
@@ -13,9 +13,17 @@ pub spec fn crosses<Action: Owned>(first: Region<Action>, second: Region<Action>
   first.start < second.start < first.end < second.end
 }
 
+// Whether a handler's kind is in the hierarchy, and each that it leaves out is strictly below that.
+pub spec fn is_sound_handler<Action: Owned>(kinds: Kinds, handler: Handler<Action>) -> Bool {
+  kinds.has(handler.kind) and every out in handler.leaves_out {
+    kinds.has(out) and out != handler.kind and kinds.descends(out, handler.kind)
+  }
+}
+
 // Whether a region is right in itself, whatever the others are.
 pub spec fn is_sound<Action: Owned>(kinds: Kinds, region: Region<Action>) -> Bool {
-  region.start <= region.end and every handler in region.handlers { kinds.has(handler.kind) }
+  region.start <= region.end
+    and every handler in region.handlers { is_sound_handler(kinds, handler) }
 }
 
 pub spec fn is_acceptable<Action: Owned>(kinds: Kinds, regions: [Region<Action>]) -> Bool {

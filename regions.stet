@@ -1,12 +1,18 @@
 // The regions that a user supplies, and the reasons to refuse them.
 
 import ./kinds { Kind, Kinds }
-import ./outward { crosses, is_nearer, is_sound }
+import ./outward { crosses, is_handler_of, is_nearer, is_sound, is_sound_handler }
 
-// Catches signals of its kind, and of every kind below that. The action is the user's own value,
-// such as a step's name or an address to jump to. One that's marked as `may_fail` can send a signal
-// of any kind itself.
-pub data Handler<Action: Owned> { kind: Kind, action: Action, may_fail: Bool = false }
+// Catches signals of its kind, and of every kind below that, except for those that it leaves out
+// and the kinds below them. Each that it leaves out has to be strictly below its own kind. The
+// action is the user's own value, such as a step's name or an address to jump to. One that's marked
+// as `may_fail` can send a signal of any kind itself.
+pub data Handler<Action: Owned> {
+  kind: Kind,
+  action: Action,
+  may_fail: Bool = false,
+  leaves_out: List<Kind> = [],
+}
 
 // Covers the positions from start up to, but not including, end. Its handlers are tried in order.
 // Its cleanup is due when a run leaves it, by a move or by a signal that none of those catches.
@@ -24,14 +30,24 @@ pub spec fn Region.step_count(self) -> Int { @handlers.size + Int(@cleanup is no
 // A handler's position in its region's list, and that region's position in the user's list.
 pub data HandlerId { region: Size, handler: Size }
 
-// Each number is a position in the user's list of regions.
-pub type Refusal = backward(Size) | unknown_kind(HandlerId) | partial_overlap(Size, Size)
+// Each number is a position in the user's list of regions. If a handler has several faults, it's
+// refused for the first of those here.
+pub type Refusal =
+  | backward(Size)
+  | unknown_kind(HandlerId)
+  | left_out_unknown(HandlerId)
+  | left_out_not_below(HandlerId)
+  | partial_overlap(Size, Size)
 
 Refusal is Shown {
   fn text(self) -> Text {
     match self {
       :backward(region) => "region {region} ends before it starts"
       :unknown_kind(id) => "handler {id.handler} of region {id.region} is for an unknown kind"
+      :left_out_unknown(id) =>
+        "handler {id.handler} of region {id.region} leaves out an unknown kind"
+      :left_out_not_below(id) =>
+        "handler {id.handler} of region {id.region} leaves out a kind that isn't below its own"
       :partial_overlap(first, second) => "regions {first} and {second} partly overlap"
     }
   }
@@ -45,9 +61,15 @@ pub spec fn Refusal.is_true_of<Action: Owned>(
 ) -> Bool {
   match self {
     :backward(index) => index < regions.size and regions[index].end < regions[index].start
-    :unknown_kind(id) => id.region < regions.size
-      and id.handler < regions[id.region].handlers.size
-      and not kinds.has(regions[id.region].handlers[id.handler].kind)
+    :unknown_kind(id) =>
+      is_handler_of(regions, id) and not kinds.has(regions[id.region].handlers[id.handler].kind)
+    :left_out_unknown(id) => is_handler_of(regions, id)
+      and any out in regions[id.region].handlers[id.handler].leaves_out { not kinds.has(out) }
+    :left_out_not_below(id) => {
+      if not is_handler_of(regions, id) { return false }
+      handler = regions[id.region].handlers[id.handler]
+      any out in handler.leaves_out { out == handler.kind or not kinds.descends(out, handler.kind) }
+    }
     :partial_overlap(a, b) =>
       a < regions.size and b < regions.size and crosses(regions[a], regions[b])
   }
@@ -66,9 +88,16 @@ pub spec fn Refusal.comes_first_in<Action: Owned>(
 
   match self {
     :backward(index) => every earlier in 0..index { is_sound(kinds, regions[earlier]) }
-    :unknown_kind(id) => (every earlier in 0..id.region { is_sound(kinds, regions[earlier]) })
-      and regions[id.region].start <= regions[id.region].end
-      and every earlier in 0..id.handler { kinds.has(regions[id.region].handlers[earlier].kind) }
+    :unknown_kind(id) | :left_out_unknown(id) | :left_out_not_below(id) => {
+      region = regions[id.region]
+      handler = region.handlers[id.handler]
+      (every earlier in 0..id.region { is_sound(kinds, regions[earlier]) })
+        and region.start <= region.end
+        and (every earlier in 0..id.handler { is_sound_handler(kinds, region.handlers[earlier]) })
+        and (self is :unknown_kind(_) or kinds.has(handler.kind))
+        and (self is not :left_out_not_below(_)
+          or every out in handler.leaves_out { kinds.has(out) })
+    }
     :partial_overlap(a, b) => (every region in regions { is_sound(kinds, region) })
       and every c in 0..regions.size {
         every d in 0..regions.size {
@@ -97,8 +126,13 @@ pub fn check_each<Action: Owned>(kinds: Kinds, regions: [Region<Action>]) fails 
 
   for index, region in regions {
     if region.end < region.start { fail :backward(index) }
-    if region.handlers.find_where(handler => not kinds.has(handler.kind)) is some(handler) {
-      fail :unknown_kind(HandlerId { region: index, handler })
+    for at, handler in region.handlers {
+      id = HandlerId { region: index, handler: at }
+      if not kinds.has(handler.kind) { fail :unknown_kind(id) }
+      if handler.leaves_out.any(out => not kinds.has(out)) { fail :left_out_unknown(id) }
+      if handler.leaves_out.any(out => out == handler.kind or not kinds.is_a(out, handler.kind)) {
+        fail :left_out_not_below(id)
+      }
     }
   }
 }
