@@ -1,8 +1,8 @@
 // Chains of handlers and cleanups, stored so that equal tails are shared.
 
 import ./kinds { Ancestry, Kind, Kinds }
-import ./outward { Answer, catcher, search_path }
-import ./regions { Handler, Region }
+import ./outward { Answer, catcher, catches, search_path }
+import ./regions { Handler, Region, is_caught_by }
 
 pub type Step<Action: Owned> = handle(Handler<Action>) | clean_up(Action)
 
@@ -93,7 +93,7 @@ pub fn follow<Action: Owned + Copy>(
 
     match links[at].step {
       :clean_up(action) => cleanups.push(action)
-      :handle(handler) => if kinds.is_a(kind, handler.kind) {
+      :handle(handler) => if is_caught_by(kinds, handler, kind) {
         return Outcome { cleanups, handler: handler.action }
       }
     }
@@ -170,7 +170,7 @@ pub spec fn run<Action: Owned>(
   further = run(kinds, steps[1..], kind)
   match step {
     :clean_up(action) => Answer { cleanups: [action] + further.cleanups, handler: further.handler }
-    :handle(handler) => if kinds.descends(kind, handler.kind) {
+    :handle(handler) => if catches(kinds, handler, kind) {
       Answer { cleanups: [], handler: handler.action }
     } else {
       further
@@ -200,7 +200,7 @@ proof fn running_one_region<Action: Owned>(
 
   spec answer = run(kinds, steps_of(handlers, cleanup) + rest, kind)
   spec further = run(kinds, rest, kind)
-  claim if handlers.find_where(handler => kinds.descends(kind, handler.kind)) is some(at) {
+  claim if handlers.find_where(handler => catches(kinds, handler, kind)) is some(at) {
     answer.cleanups.is_empty() and identical(answer.handler, some(handlers[at].action))
   } else {
     identical(answer.handler, further.handler)

@@ -3,7 +3,8 @@
 
 import ./kinds { Kind, Kinds }
 import ./outward {
-  around, catcher, encloses, is_acceptable, is_nearer, reaches, search_outward, search_path,
+  around, catcher, catches, encloses, is_acceptable, is_nearer, reaches, search_outward,
+  search_path,
 }
 import ./places { Call, Place, Route, Target }
 import ./questions {
@@ -34,7 +35,7 @@ pub spec fn remaining<Action: Owned>(
   deleted: [HandlerId],
 ) -> [Handler<Action>] {
   decreases handlers.size
-  claim every handler in result { handlers.any(given => given.kind == handler.kind) }
+  claim every handler in result { handlers.any(given => identical(given, handler)) }
   claim result.size == range_list(0, handlers.size).count(at => not is_deleted(deleted, region, at))
 
   last = handlers.last() else return []
@@ -148,8 +149,8 @@ proof fn trimming_keeps_the_catcher<Action: Owned>(
   decreases handlers.size
 
   spec kept = remaining(handlers, region, deleted)
-  spec found = kept.find_where(handler => kinds.descends(kind, handler.kind))
-  claim if handlers.find_where(handler => kinds.descends(kind, handler.kind)) is some(at) {
+  spec found = kept.find_where(handler => catches(kinds.ancestry, handler, kind))
+  claim if handlers.find_where(handler => catches(kinds.ancestry, handler, kind)) is some(at) {
     is_deleted(deleted, region, at)
       or (found is some(moved)
         and identical(kept[moved], handlers[at])

@@ -5,6 +5,19 @@ import ./kinds { Ancestry, Kind }
 // The numbers from start up to, but not including, end.
 pub data Range { start: Size, end: Size }
 
+// Returns what's left of a range without some others inside it, which may overlap.
+pub fn Range.without(self, take holes: List<Range>) -> List<Range> {
+  holes.sort_by(hole => hole.start)
+  var rest = List<Range>(), start = @start
+  for hole in holes {
+    if start < hole.start { rest.push(Range { start, end: hole.start }) }
+    start = max(start, hole.end)
+  }
+
+  if start < @end { rest.push(Range { start, end: @end }) }
+  rest
+}
+
 // Each kind's range starts with its own number, and goes on with those of the kinds below it.
 pub type Numbering { pub readonly kinds: Ancestry, ranges: List<Range> }
 

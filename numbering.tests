@@ -23,3 +23,9 @@ test "a range has just the numbers of its kind and of those below it" (parents: 
     }
   }
 }
+
+test "holes can be in any order, and can touch, repeat or lie inside one another" {
+  holes = [(7, 9), (2, 5), (3, 4), (5, 6), (7, 9)].map(((start, end)) => Range { start, end })
+  expect Range { start: 0, end: 9 }.without(holes)
+    == [Range { start: 0, end: 2 }, Range { start: 6, end: 7 }]
+}

@@ -1,7 +1,7 @@
 // What it means to search outward through the original regions. The package's claims are stated in
 // these terms. None of this is compiled, and it shares no logic with the code that it judges.
 
-import ./kinds { Kind, Kinds }
+import ./kinds { Ancestry, Kind, Kinds }
 import ./regions { Handler, HandlerId, Region }
 
 pub spec fn covers<Action: Owned>(region: Region<Action>, position: Int) -> Bool {
@@ -65,9 +65,15 @@ pub spec fn around<Action: Owned>(regions: [Region<Action>], count: Int, positio
   others[..at] + [last] + others[at..]
 }
 
-// The position of a region's first handler for this kind or for one above it.
+// Whether a handler is for this kind or for one above it, and leaves out none of those.
+pub spec fn catches<Action: Owned>(kinds: Ancestry, handler: Handler<Action>, kind: Kind) -> Bool {
+  kinds.descends(kind, handler.kind)
+    and every out in handler.leaves_out { not kinds.descends(kind, out) }
+}
+
+// The position of a region's first handler that catches this kind.
 pub spec fn catcher<Action: Owned>(kinds: Kinds, region: Region<Action>, kind: Kind) -> Int? {
-  region.handlers.find_where(handler => kinds.descends(kind, handler.kind))
+  region.handlers.find_where(handler => catches(kinds.ancestry, handler, kind))
 }
 
 pub spec data Answer<Action: Owned> { cleanups: List<Action>, handler: Action? }

@@ -119,7 +119,7 @@ pub fn run_with_text_actions(
 // The laws below say what must never go wrong, without going by how the search works.
 
 // A signal is never dropped while a handler for it is around, and never given to a handler that's
-// for another kind or another place, or that was reported as unreachable.
+// for another kind or another place, that leaves its kind out, or that was reported as unreachable.
 pub fn handler_is_fit(
   kinds: Kinds,
   regions: [Region<Int>],
@@ -129,7 +129,10 @@ pub fn handler_is_fit(
   claim if succeeds {
     (result.0 is none) == every region in regions {
       if region.start <= position < region.end {
-        not region.handlers.any(handler => kinds.descends(kind, handler.kind))
+        every handler in region.handlers {
+          not kinds.descends(kind, handler.kind)
+            or any out in handler.leaves_out { kinds.descends(kind, out) }
+        }
       }
     }
   }
@@ -141,6 +144,7 @@ pub fn handler_is_fit(
         and handler.action == action
         and region.start <= position < region.end
         and kinds.descends(kind, handler.kind)
+        and not handler.leaves_out.any(out => kinds.descends(kind, out))
         and not result.1.any(report => report.id == id)
     }
   }

@@ -3,7 +3,7 @@
 
 import ./kinds { Ancestry, Kind, Kinds }
 import ./outward {
-  around, can_send, catcher, covers, encloses, is_acceptable, is_handler_of, is_nearer,
+  around, can_send, catcher, catches, covers, encloses, is_acceptable, is_handler_of, is_nearer,
   is_reachable, reaches, reaches_from,
 }
 import ./places { Call, Place, Route, RunError, Target }
@@ -92,7 +92,7 @@ pub spec fn catcher_from<Action: Owned>(
   index: Int,
 ) -> Int? {
   if place is :handler(id) and id.region == index { return none }
-  (try regions.get(index)).handlers.find_where(handler => kinds.descends(kind, handler.kind))
+  (try regions.get(index)).handlers.find_where(handler => catches(kinds, handler, kind))
 }
 
 // Whether a route leaves the open regions up to the first that catches the signal, and ends there.

@@ -3,14 +3,15 @@
 
 import ./kinds { Kinds, any_kind }
 import ./nesting { Nesting, nest }
-import ./numbering { Numbering }
+import ./numbering { Numbering, Range }
 import ./outward { catcher, is_acceptable, is_caught_inside, is_handler_of, is_reachable }
 import ./range_map { RangeMap, RangeSet, union }
 import ./regions { Handler, HandlerId, Refusal, Region }
 
 // Why a handler is never reached: its region has no positions, or the given handler of the same
 // region catches its kind first, or regions inside it catch its kind at every position, and from
-// every handler and cleanup that can fail. If several apply, it's the first of those.
+// every handler and cleanup that can fail. If several apply, it's the first of those. They speak of
+// its own kind. The kinds below that are caught first too, but perhaps by other handlers.
 pub type Reason = empty_region | earlier_handler(Size) | inner_regions
 
 pub data Unreachable { id: HandlerId, reason: Reason }
@@ -94,7 +95,10 @@ fn first_catchers<Action: Owned>(
   handlers: [Handler<Action>],
 ) -> RangeMap<Size> {
   var catchers = RangeMap<Size>.new()
-  for at, handler in reverse handlers { catchers.put(numbering.range(handler.kind), at) }
+  for at, handler in reverse handlers {
+    for range in caught_ranges(numbering, handler) { catchers.put(range, at) }
+  }
+
   catchers
 }
 
@@ -144,7 +148,12 @@ fn try_handlers<Action: Owned>(
   region = regions[index]
   var can_fail = region.cleanup is not none and region.cleanup_may_fail
   for at, handler in region.handlers {
-    if not signals.remove(numbering.range(handler.kind)) {
+    var is_reached = false
+    for range in caught_ranges(numbering, handler) {
+      if signals.remove(range) { is_reached = true }
+    }
+
+    if not is_reached {
       hidden.add(HandlerId { region: index, handler: at })
     } else if handler.may_fail {
       can_fail = true
@@ -152,6 +161,11 @@ fn try_handlers<Action: Owned>(
   }
 
   can_fail
+}
+
+// The numbers of the kinds that a handler catches.
+fn caught_ranges<Action: Owned>(numbering: Numbering, handler: Handler<Action>) -> List<Range> {
+  numbering.range(handler.kind).without(handler.leaves_out.map(out => numbering.range(out)))
 }
 
 spec fn is_before(id: HandlerId, region: Int, handler: Int) -> Bool {

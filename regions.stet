@@ -1,7 +1,7 @@
 // The regions that a user supplies, and the reasons to refuse them.
 
-import ./kinds { Kind, Kinds }
-import ./outward { crosses, is_handler_of, is_nearer, is_sound, is_sound_handler }
+import ./kinds { Ancestry, Kind, Kinds }
+import ./outward { catches, crosses, is_handler_of, is_nearer, is_sound, is_sound_handler }
 
 // Catches signals of its kind, and of every kind below that, except for those that it leaves out
 // and the kinds below them. Each that it leaves out has to be strictly below its own kind. The
@@ -12,6 +12,13 @@ pub data Handler<Action: Owned> {
   action: Action,
   may_fail: Bool = false,
   leaves_out: List<Kind> = [],
+}
+
+// Whether a handler catches a signal of this kind, if the signal gets to it.
+pub fn is_caught_by<Action: Owned>(kinds: Ancestry, handler: Handler<Action>, kind: Kind) -> Bool {
+  claim result == catches(kinds, handler, kind)
+
+  kinds.is_a(kind, handler.kind) and not handler.leaves_out.any(out => kinds.is_a(kind, out))
 }
 
 // Covers the positions from start up to, but not including, end. Its handlers are tried in order.

@@ -12,7 +12,7 @@ import ./questions {
   are_cleanups_of, can_signal, catcher_from, covers_target, is_place_of, is_route_of, left_by_move,
   open_at, signal_error,
 }
-import ./regions { HandlerId, Region }
+import ./regions { HandlerId, Region, is_caught_by }
 
 // The user's regions, and how they nest. An empty region has no span.
 pub type Tree<Action: Owned> {
@@ -119,7 +119,7 @@ pub fn Tree.move<Action: Owned + Copy>(self, place: Place, target: Target) -> Li
   cleanups
 }
 
-// Returns the region's first handler for this kind or for one above it.
+// Returns the region's first handler that catches this kind.
 fn Tree.catch_in<Action: Owned + Copy>(
   self,
   kinds: Ancestry,
@@ -127,7 +127,7 @@ fn Tree.catch_in<Action: Owned + Copy>(
   kind: Kind,
 ) -> Call<Action>? {
   handlers = @regions[region].handlers
-  handler = try handlers.find_where(given => kinds.is_a(kind, given.kind))
+  handler = try handlers.find_where(given => is_caught_by(kinds, given, kind))
   Call { action: handlers[handler].action, place: :handler(HandlerId { region, handler }) }
 }
 

@@ -10,10 +10,11 @@ pub type KindNumber = Int where 0 <= it <= 4
 // With so few actions, different regions often have chains to share.
 type Action = Int where 0 <= it <= 2
 
-// Each Bool is a mark.
+// Each Bool is a mark. A handler leaves out those of its listed kinds that are strictly below its
+// own.
 data Draft {
   ends: (Position, Position),
-  handlers: List<(KindNumber, Action, Bool)>,
+  handlers: List<(KindNumber, Action, Bool, List<KindNumber>)>,
   cleanup: Action?,
   cleanup_may_fail: Bool,
 }
@@ -40,10 +41,13 @@ pub fn build(plan: Plan) -> World {
     region = Region<Int> {
       start: min(draft.ends.0, draft.ends.1),
       end: max(draft.ends.0, draft.ends.1),
-      handlers: draft.handlers.map(((kind, action, is_marked)) => Handler<Int> {
+      handlers: draft.handlers.map(((kind, action, is_marked, listed)) => Handler<Int> {
         kind: world.all_kinds[kind],
         action,
         may_fail: is_marked,
+        leaves_out: listed
+          .filter(out => out != kind and lineage(world, out).has(kind))
+          .map(out => world.all_kinds[out]),
       }),
       cleanup: draft.cleanup,
       cleanup_may_fail: draft.cleanup_may_fail,
@@ -66,6 +70,11 @@ fn lineage(world: World, kind: Int) -> List<Int> {
   if kind == 0 { [0] } else { lineage(world, world.parents[kind]) + [kind] }
 }
 
+fn catches(world: World, handler: Handler<Int>, kind: Kind) -> Bool {
+  above = lineage(world, kind.id)
+  above.has(handler.kind.id) and handler.leaves_out.all(out => not above.has(out.id))
+}
+
 // The regions that cover a position, innermost first.
 pub fn around(world: World, position: Int) -> List<Size> {
   var found = List<Size>()
@@ -83,9 +92,7 @@ pub fn search(world: World, position: Int, kind: Kind) -> Outcome<Int> {
   for index in around(world, position) {
     region = world.regions[index]
     for handler in region.handlers {
-      if lineage(world, kind.id).has(handler.kind.id) {
-        return Outcome { cleanups, handler: handler.action }
-      }
+      if catches(world, handler, kind) { return Outcome { cleanups, handler: handler.action } }
     }
 
     if region.cleanup is some(action) { cleanups.push(action) }
@@ -98,9 +105,9 @@ pub fn search(world: World, position: Int, kind: Kind) -> Outcome<Int> {
 pub fn why_hidden(world: World, id: HandlerId) -> Reason {
   region = world.regions[id.region]
   if region.start == region.end { return :empty_region }
-  above = lineage(world, region.handlers[id.handler].kind.id)
+  kind = region.handlers[id.handler].kind
   for at, earlier in region.handlers[..id.handler] {
-    if above.has(earlier.kind.id) { return :earlier_handler(at) }
+    if catches(world, earlier, kind) { return :earlier_handler(at) }
   }
 
   :inner_regions
@@ -154,7 +161,7 @@ pub fn search_signal(world: World, place: Place, kind: Kind) -> Route<Int> {
     region = world.regions[index]
     for at, handler in region.handlers {
       if depth == 0 and place is :handler(_) { break }
-      if lineage(world, kind.id).has(handler.kind.id) {
+      if catches(world, handler, kind) {
         id = HandlerId { region: index, handler: at }
         return Route { cleanups, handler: Call { action: handler.action, place: :handler(id) } }
       }
