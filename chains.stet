@@ -53,7 +53,8 @@ pub fn Builder.add_region<Action: Owned + Key + Copy>(
       == steps_of(region.handlers[at..], region.cleanup) + steps_from(old @links, outer)
 
     // A mark belongs to one place, and a link may serve many.
-    chain = @add_link(Link { step: :handle(Handler { ..handler, may_fail: false }), next: chain })
+    chain =
+      @add_link(Link { step: :handle(Handler { ..copy handler, may_fail: false }), next: chain })
   }
 
   chain

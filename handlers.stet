@@ -85,6 +85,7 @@ pub fn compile<Action: Owned + Key + Copy>(kinds: Kinds, regions: [Region<Action
       )
     }
 
+    nesting.prefetch(regions, index, direction: 1)
     outer = if nesting.parents[index] is some(parent) { span_chains[parent] } else { none }
     span_chains.push(builder.add_region(regions[span.region], outer))
   }

@@ -30,6 +30,15 @@ pub fn nest<Action: Owned>(kinds: Kinds, regions: [Region<Action>]) -> Nesting f
   Nesting { spans, parents }
 }
 
+// Starts loading the regions that a sweep through the spans will get to soon. They may be in any
+// order, so it would otherwise spend half of its time waiting for them.
+pub fn Nesting.prefetch<Action: Owned>(self, regions: [Region<Action>], at: Size, direction: i8) {
+  proved require are_spans_of(@spans, regions)
+
+  if @spans.get(at + 16 * Int(direction)) is some(span) { regions.prefetch(span.region) }
+  if @spans.get(at + 8 * Int(direction)) is some(span) { regions[span.region].handlers.prefetch(0) }
+}
+
 pub fn opens_before(a: Span, b: Span) -> Bool {
   if a.start != b.start { return a.start < b.start }
   if a.end != b.end { return a.end > b.end }

@@ -116,12 +116,7 @@ fn find_hidden<Action: Owned>(
 
   var hidden = Set<HandlerId>()
   for at, span in reverse nesting.spans {
-    // The regions may be in any order, and waiting for them to load would double the time.
-    if at >= 16 {
-      regions.prefetch(nesting.spans[at - 16].region)
-      regions[nesting.spans[at - 8].region].handlers.prefetch(0)
-    }
-
+    nesting.prefetch(regions, at, direction: -1)
     var signals = waiting.swap_remove(at) else RangeSet.new()
     if gets_all[at] { signals.put(numbering.range(any_kind), ()) }
     can_fail = try_handlers(numbering, regions, span.region, edit signals, edit hidden)
