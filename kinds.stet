@@ -161,7 +161,7 @@ pub fn Ancestry.is_a(self, kind: Kind, ancestor: Kind) -> Bool {
   @kind_at(at) == ancestor
 }
 
-fn Ancestry.kind_at(self, id: Size) -> Kind {
+pub fn Ancestry.kind_at(self, id: Size) -> Kind {
   proved require id < @entries.size
 
   Kind { id, stamp: @entries[id].stamp }

@@ -151,6 +151,26 @@ pub fn Nesting.pieces(self) -> List<Piece> {
   pieces
 }
 
+// Says of each span whether it has a position that none inside it has.
+pub fn Nesting.innermost_spans(self) -> List<Bool> {
+  claim result.size == @spans.size and every span, is_innermost in result {
+    is_innermost == any position: Int { innermost_at(@spans, position) == span }
+  }
+
+  pieces = @pieces()
+  var found = List.filled(@spans.size, false)
+  for at, piece in pieces {
+    invariant found.size == @spans.size and every span, is_innermost in found {
+      is_innermost == any position: Int { span_at(pieces[..at], position) == span }
+    }
+
+    prove span_at(pieces[..at + 1], piece.start) == piece.span
+    found[piece.span] = true
+  }
+
+  found
+}
+
 // The claims above are written in terms of these definitions, which are never compiled.
 
 // There is a span for each region that isn't empty, and for nothing else.

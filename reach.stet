@@ -1,10 +1,16 @@
 // Finds the handlers that no signal can reach, by working out which kinds get to each region, from
 // the inside out. A set of kinds is kept as ranges of their numbers.
 
-import ./kinds { Kinds, any_kind }
-import ./nesting { Nesting, nest }
-import ./numbering { Numbering, Range }
-import ./outward { catcher, is_acceptable, is_caught_inside, is_handler_of, is_reachable }
+import ./arrivals {
+  arrivals_come_from_children, arrives, escapes_a_child, has_own_position, reachable_by_an_arrival,
+}
+import ./kinds { Kind, Kinds, any_kind, any_kind_catches_all }
+import ./nesting { Nesting, are_spans_of, nest }
+import ./numbering { Numbering, Range, is_in_any }
+import ./outward {
+  can_send, catcher, catches, is_acceptable, is_caught_inside, is_handler_of, is_reachable,
+  is_sound, is_sound_handler, reaches,
+}
 import ./range_map { RangeMap, RangeSet, union }
 import ./regions { Handler, HandlerId, Refusal, Region }
 
@@ -64,11 +70,11 @@ pub fn find_unreachable<Action: Owned>(kinds: Kinds, regions: [Region<Action>]) 
 
   nesting = nest(kinds, regions)
   numbering = Numbering.new(kinds.ancestry)
-  hidden = find_hidden(numbering, regions, nesting)
+  hidden = find_hidden(kinds, numbering, regions, nesting)
   var found = List<Unreachable>()
   for index, region in regions {
     // The last handler comes before no other, and most regions have just the one.
-    catchers = first_catchers(numbering, region.handlers[..max(region.handlers.size - 1, 0)])
+    catchers = first_catchers(kinds, numbering, region.handlers[..max(region.handlers.size - 1, 0)])
     for at, handler in region.handlers {
       invariant are_exact_up_to(kinds, regions, found, index, at)
       invariant are_in_given_order(found) and every report in found {
@@ -81,6 +87,9 @@ pub fn find_unreachable<Action: Owned>(kinds: Kinds, regions: [Region<Action>]) 
       } else if hidden.has(id) {
         first = catchers.get(numbering.number(handler.kind)) else at
         reason: Reason = if first < at { :earlier_handler(first) } else { :inner_regions }
+        prove catches(kinds.ancestry, handler, handler.kind)
+        prove catcher(kinds, region, handler.kind) == min(first, at)
+        prove every position: Int { not reaches(kinds, regions, position, handler.kind, id) }
         found.push(Unreachable { id, reason })
       }
     }
@@ -91,12 +100,34 @@ pub fn find_unreachable<Action: Owned>(kinds: Kinds, regions: [Region<Action>]) 
 
 // Maps each kind's number to the position of the first handler that catches it.
 fn first_catchers<Action: Owned>(
+  kinds: Kinds,
   numbering: Numbering,
   handlers: [Handler<Action>],
 ) -> RangeMap<Size> {
+  proved require identical(numbering.kinds, kinds.ancestry)
+  proved require every handler in handlers { is_sound_handler(kinds, handler) }
+  claim are_first_catchers(numbering, handlers, 0, result)
+
   var catchers = RangeMap<Size>.new()
   for at, handler in reverse handlers {
-    for range in caught_ranges(numbering, handler) { catchers.put(range, at) }
+    invariant are_first_catchers(numbering, handlers, at, catchers)
+
+    spec before = catchers
+    ranges = caught_ranges(kinds, numbering, handler)
+    for done, range in ranges {
+      invariant every number: Int {
+        every first: Size {
+          catchers.gives(number, first)
+            == if is_in_any(ranges[..done], number) {
+              first == at
+            } else {
+              before.gives(number, first)
+            }
+        }
+      }
+
+      catchers.put(range, at)
+    }
   }
 
   catchers
@@ -105,21 +136,54 @@ fn first_catchers<Action: Owned>(
 // Finds the unreachable handlers of the regions that aren't empty. It goes through the spans
 // backward, so when it gets to one, it knows which kinds escape from those inside it.
 fn find_hidden<Action: Owned>(
+  kinds: Kinds,
   numbering: Numbering,
   regions: [Region<Action>],
   nesting: Nesting,
 ) -> Set<HandlerId> {
+  proved require identical(numbering.kinds, kinds.ancestry)
+  proved require is_acceptable(kinds, regions) and are_spans_of(nesting.spans, regions)
+  claim every id: HandlerId {
+    result.has(id)
+      == (is_hidden(kinds, regions, id) and regions[id.region].start < regions[id.region].end)
+  }
+
   // Every kind gets to a span that's innermost at some position. For the others, `waiting` has the
   // kinds that have escaped from their children so far.
-  var gets_all = List.filled(nesting.spans.size, false), waiting = Map<Size, RangeSet>()
-  for piece in nesting.pieces() { gets_all[piece.span] = true }
-
+  var gets_all = nesting.innermost_spans(), waiting = Map<Size, RangeSet>()
   var hidden = Set<HandlerId>()
   for at, span in reverse nesting.spans {
+    invariant gets_all.size == nesting.spans.size
+    invariant every outer in 0..at {
+      every kind: Kind {
+        if kinds.has(kind) {
+          (gets_all[outer]
+              or (waiting.get(outer) is some(set) and set.has(numbering.number_of(kind))))
+            == (has_own_position(nesting, outer)
+              or escapes_a_child(kinds, regions, nesting, outer, at, kind))
+        }
+      }
+    }
+
+    invariant every id: HandlerId {
+      hidden.has(id)
+        == (is_hidden(kinds, regions, id)
+          and any i in at..nesting.spans.size { nesting.spans[i].region == id.region })
+    }
+
     nesting.prefetch(regions, at, direction: -1)
     var signals = waiting.swap_remove(at) else RangeSet.new()
     if gets_all[at] { signals.put(numbering.range(any_kind), ()) }
-    can_fail = try_handlers(numbering, regions, span.region, edit signals, edit hidden)
+    prove every kind: Kind {
+      if kinds.has(kind) {
+        signals.has(numbering.number_of(kind)) == arrives(kinds, regions, span.region, kind)
+      }
+    } by {
+      any_kind_catches_all(kinds.ancestry, kind)
+      arrivals_come_from_children(kinds, regions, nesting, at, kind)
+    }
+
+    can_fail = try_handlers(kinds, numbering, regions, span.region, edit signals, edit hidden)
     parent = nesting.parents[at] else continue
     if can_fail {
       gets_all[parent] = true
@@ -134,33 +198,152 @@ fn find_hidden<Action: Owned>(
 // Takes the kinds that a region catches out of those that get to it, and notes each handler that
 // gets none. Returns whether the region has a marked cleanup, or a marked handler that gets some.
 fn try_handlers<Action: Owned>(
+  kinds: Kinds,
   numbering: Numbering,
   regions: [Region<Action>],
   index: Size,
   edit signals: RangeSet,
   edit hidden: Set<HandlerId>,
 ) -> Bool {
+  proved require identical(numbering.kinds, kinds.ancestry)
+  proved require index < regions.size and is_sound(kinds, regions[index])
+  proved require every kind: Kind {
+    if kinds.has(kind) {
+      signals.has(numbering.number_of(kind)) == arrives(kinds, regions, index, kind)
+    }
+  }
+
+  claim result == can_send(kinds, regions, index)
+  claim every kind: Kind {
+    if kinds.has(kind) {
+      signals.has(numbering.number_of(kind))
+        == (arrives(kinds, regions, index, kind) and catcher(kinds, regions[index], kind) is none)
+    }
+  }
+
+  claim every id: HandlerId {
+    hidden.has(id)
+      == ((old hidden).has(id) or (id.region == index and is_hidden(kinds, regions, id)))
+  }
+
   region = regions[index]
   var can_fail = region.cleanup is not none and region.cleanup_may_fail
   for at, handler in region.handlers {
-    var is_reached = false
-    for range in caught_ranges(numbering, handler) {
-      if signals.remove(range) { is_reached = true }
+    invariant every kind: Kind {
+      if kinds.has(kind) {
+        signals.has(numbering.number_of(kind))
+          == (arrives(kinds, regions, index, kind)
+            and every i in 0..at { not catches(kinds.ancestry, region.handlers[i], kind) })
+      }
     }
 
-    if not is_reached {
-      hidden.add(HandlerId { region: index, handler: at })
-    } else if handler.may_fail {
-      can_fail = true
+    invariant every id: HandlerId {
+      hidden.has(id)
+        == ((old hidden).has(id)
+          or (id.region == index and id.handler < at and is_hidden(kinds, regions, id)))
     }
+
+    invariant can_fail
+      == ((region.cleanup is not none and region.cleanup_may_fail) or any id: HandlerId {
+        id.region == index
+          and id.handler < at
+          and region.handlers[id.handler].may_fail
+          and is_reachable(kinds, regions, id)
+      })
+
+    id = HandlerId { region: index, handler: at }
+    is_reached = take_caught(kinds, numbering, handler, edit signals)
+    prove is_reached == is_reachable(kinds, regions, id) by {
+      reachable_by_an_arrival(kinds, regions, id)
+    }
+
+    if not is_reached { hidden.add(id) } else if handler.may_fail { can_fail = true }
   }
 
   can_fail
 }
 
+// Takes the kinds that a handler catches out of a set, and returns whether it had any of them.
+fn take_caught<Action: Owned>(
+  kinds: Kinds,
+  numbering: Numbering,
+  handler: Handler<Action>,
+  edit signals: RangeSet,
+) -> Bool {
+  proved require identical(numbering.kinds, kinds.ancestry) and is_sound_handler(kinds, handler)
+  claim result == any kind: Kind {
+    catches(kinds.ancestry, handler, kind) and (old signals).has(numbering.number_of(kind))
+  }
+
+  claim every kind: Kind {
+    if kinds.has(kind) {
+      signals.has(numbering.number_of(kind))
+        == ((old signals).has(numbering.number_of(kind))
+          and not catches(kinds.ancestry, handler, kind))
+    }
+  }
+
+  ranges = caught_ranges(kinds, numbering, handler)
+  var had_any = false
+  for done, range in ranges {
+    invariant had_any == any number: Int {
+      is_in_any(ranges[..done], number) and (old signals).has(number)
+    }
+
+    invariant every number: Int {
+      signals.has(number) == ((old signals).has(number) and not is_in_any(ranges[..done], number))
+    }
+
+    if signals.remove(range) { had_any = true }
+  }
+
+  had_any
+}
+
 // The numbers of the kinds that a handler catches.
-fn caught_ranges<Action: Owned>(numbering: Numbering, handler: Handler<Action>) -> List<Range> {
+fn caught_ranges<Action: Owned>(
+  kinds: Kinds,
+  numbering: Numbering,
+  handler: Handler<Action>,
+) -> List<Range> {
+  proved require identical(numbering.kinds, kinds.ancestry) and is_sound_handler(kinds, handler)
+  claim every range in result { range.start < range.end <= kinds.ancestry.size() }
+  claim every number: Int {
+    if is_in_any(result, number) { numbering.is_used(number) }
+  }
+
+  claim every kind: Kind {
+    if kinds.has(kind) {
+      is_in_any(result, numbering.number_of(kind)) == catches(kinds.ancestry, handler, kind)
+    }
+  }
+
   numbering.range(handler.kind).without(handler.leaves_out.map(out => numbering.range(out)))
+}
+
+spec fn is_hidden<Action: Owned>(kinds: Kinds, regions: [Region<Action>], id: HandlerId) -> Bool {
+  is_handler_of(regions, id) and not is_reachable(kinds, regions, id)
+}
+
+// Whether each kind's number leads to the first handler that catches it, from a given one on.
+spec fn are_first_catchers<Action: Owned>(
+  numbering: Numbering,
+  handlers: [Handler<Action>],
+  from: Int,
+  catchers: RangeMap<Size>,
+) -> Bool {
+  require from >= 0
+
+  every kind: Kind {
+    every at: Size {
+      if numbering.kinds.has(kind) {
+        catchers.gives(numbering.number_of(kind), at)
+          == (from <= at < handlers.size
+            and catches(numbering.kinds, handlers[at], kind)
+            and every earlier in from..at { not catches(numbering.kinds, handlers[earlier], kind) })
+      }
+    }
+  }
 }
 
 spec fn is_before(id: HandlerId, region: Int, handler: Int) -> Bool {
