@@ -10,13 +10,14 @@ import ./handlers {
   compile, unreachable_handlers,
 }
 import ./outward {
-  around, catcher, covers, is_acceptable, is_caught_inside, is_handler_of, is_nearer, reaches,
-  search_outward, search_path,
+  around, catcher, catches, covers, is_acceptable, is_caught_inside, is_handler_of, is_nearer,
+  reaches, search_outward, search_path,
 }
 import ./places
 import ./questions {
-  a_position_opens_its_regions, a_route_ends_where_the_search_does, ends_at, has_cleanup, is_source,
-  reachable_from_a_source, are_cleanups_of, can_signal, is_place_of, is_route_of, left_by_move,
+  a_position_opens_its_regions, a_route_ends_where_the_search_does, ends_at, catcher_from,
+  has_cleanup, is_open, open_at, is_source, reachable_from_a_source, are_cleanups_of, can_signal,
+  is_place_of, is_route_of, left_by_move,
 }
 import ./runs {
   a_cleanup_pays_the_first, a_move_pays_its_way, a_route_pays_its_way, owed_after, owed_at,
@@ -160,6 +161,42 @@ pub fn handler_is_fit(
     compile_and_look_up(kinds, regions, position, kind).handler,
     unreachable_handlers(kinds, regions),
   )
+}
+
+// From any place, a handler never gets a signal of a kind that it leaves out, or of one below that.
+// Yet what it leaves out never costs it a signal of its own kind.
+pub fn left_out_kinds_pass_by(
+  kinds: Kinds,
+  regions: [Region<Int>],
+  place: Place,
+  kind: Kind,
+) -> Route<Int> {
+  claim if succeeds and result.handler?.place is some(:handler(id)) {
+    is_handler_of(regions, id) and every out in regions[id.region].handlers[id.handler].leaves_out {
+      kind != out and not kinds.descends(kind, out)
+    }
+  }
+
+  claim if succeeds and result.handler is none {
+    every index, region in regions {
+      if is_open(regions, place, index) and not (place is :handler(id) and id.region == index) {
+        every handler in region.handlers { handler.kind != kind }
+      }
+    }
+  }
+
+  route = compile_and_signal(kinds, regions, place, kind)
+  prove every region in regions {
+    every handler in region.handlers { catches(kinds.ancestry, handler, handler.kind) }
+  }
+
+  prove if route.handler is none {
+    every index in open_at(regions, place) {
+      catcher_from(kinds.ancestry, regions, place, kind, index) is none
+    }
+  }
+
+  route
 }
 
 // Two regions may have equal cleanups, so to tell them apart, each cleanup here is its region's
