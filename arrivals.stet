@@ -5,7 +5,7 @@ import ./kinds { Kind, Kinds }
 import ./nesting { Nesting, are_spans_of, innermost_at }
 import ./outward {
   can_send, catcher, covers, encloses, is_caught_between, is_caught_inside, is_handler_of,
-  is_nearer, is_reachable, reaches, reaches_from,
+  is_reachable,
 }
 import ./regions { HandlerId, Region }
 
@@ -69,15 +69,6 @@ pub proof fn reachable_by_an_arrival<Action: Owned>(
   claim is_reachable(kinds, regions, id) == any kind: Kind {
     arrives(kinds, regions, id.region, kind)
       and catcher(kinds, regions[id.region], kind) == id.handler
-  }
-
-  prove every kind: Kind {
-    (arrives(kinds, regions, id.region, kind)
-        and catcher(kinds, regions[id.region], kind) == id.handler)
-      == ((any position: Int { reaches(kinds, regions, position, kind, id) })
-        or any sender in 0..regions.size {
-          can_send(kinds, regions, sender) and reaches_from(kinds, regions, sender, kind, id)
-        })
   }
 }
 
@@ -188,16 +179,6 @@ proof fn signals_pass_through_a_child<Action: Owned>(
       encloses(regions, outer, sender)
         and is_caught_between(kinds, regions, sender, outer, kind)
           == (is_caught or is_caught_between(kinds, regions, sender, inner, kind))
-    }
-  }
-
-  prove encloses(regions, outer, inner)
-  prove every other in 0..regions.size {
-    if regions[other].start < regions[other].end
-        and regions[other].start < regions[inner].end
-        and regions[inner].start < regions[other].end
-        and is_nearer(regions, other, outer) {
-      other == inner or encloses(regions, inner, other)
     }
   }
 }

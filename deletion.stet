@@ -293,9 +293,6 @@ pub proof fn trimming_keeps_a_route(
     prove catcher_from(kinds.ancestry, trimmed, moved, kind, path[depth]) is not none
   }
 
-  prove found == path.find_where(
-    index => catcher_from(kinds.ancestry, trimmed, moved, kind, index) is not none
-  )
   trimming_keeps_the_cleanups(
     regions,
     deleted,

@@ -42,7 +42,6 @@ pub fn Numbering.new(kinds: Ancestry) -> Numbering {
   // A parent is older than its children, so going backward, each size is known before it's needed.
   var sizes = List<Size>.filled(count, 1), offsets = List<Size>.filled(count, 0)
   for id in reverse 1..count {
-    invariant sizes.size == count and offsets.size == count
     invariant sizes[..id].sum() == count and every size in sizes { size > 0 }
     invariant are_packed(kinds, sizes, offsets, id)
 
@@ -229,7 +228,6 @@ proof fn numbers_are_used(numbering: Numbering, id: Int, number: Int) {
   if number == ranges[id].start {
     prove kinds.has(kinds.kind_at(id)) and numbering.number_of(kinds.kind_at(id)) == number
   } else {
-    prove is_in_child(kinds, ranges, id, number)
     prove every child in 1..ranges.size {
       if kinds.parent_id(child) == id and ranges[child].has(number) { numbering.is_used(number) }
     } by {

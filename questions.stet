@@ -199,10 +199,6 @@ pub proof fn a_route_ends_where_the_search_does(
     prove route.handler is some(call)
       and call.place is :handler(found)
       and ends_at(kinds, regions, place, kind, found)
-
-    prove if ends_at(kinds, regions, place, kind, id) {
-      path.has(id.region) and not is_nearer(regions, path[depth], id.region)
-    }
   }
 }
 

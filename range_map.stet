@@ -162,7 +162,5 @@ proof fn there_is_room<Value: Plain>(runs: SortedMap<Int, Run<Value>>, end: Int)
   require runs.is_valid(), are_disjoint(runs), 0 < end <= Size.max_items()
   claim runs.has(end) or runs.size < Size.max_items()
 
-  runs.size_counts_entries()
-  runs.is_ascending_when_valid()
   pigeonhole_in_range(runs.entries(), entry => entry.key, 1, Size.max_items() + 1)
 }

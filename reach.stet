@@ -9,7 +9,7 @@ import ./nesting { Nesting, are_spans_of, nest }
 import ./numbering { Numbering, Range, is_in_any }
 import ./outward {
   can_send, catcher, catches, is_acceptable, is_caught_inside, is_handler_of, is_reachable,
-  is_sound, is_sound_handler, reaches,
+  is_sound, is_sound_handler,
 }
 import ./range_map { RangeMap, RangeSet, union }
 import ./regions { Handler, HandlerId, Refusal, Region }
@@ -89,7 +89,6 @@ pub fn find_unreachable<Action: Owned>(kinds: Kinds, regions: [Region<Action>]) 
         reason: Reason = if first < at { :earlier_handler(first) } else { :inner_regions }
         prove catches(kinds.ancestry, handler, handler.kind)
         prove catcher(kinds, region, handler.kind) == min(first, at)
-        prove every position: Int { not reaches(kinds, regions, position, handler.kind, id) }
         found.push(Unreachable { id, reason })
       }
     }
