@@ -6,6 +6,15 @@ const steps: List<Text> = ["lock", "connect", "upload", "verify", "migrate", "sw
 
 fn on(kind: Kind, action: Str) -> Handler<Text> { Handler { kind, action } }
 
+fn describe(kinds: Kinds, handler: Handler<Text>) -> Text {
+  var text: Text = kinds.name(handler.kind)
+  for at, out in handler.leaves_out {
+    text.add(" {if at == 0 { "but not" } else { "or" }} {kinds.name(out)}")
+  }
+
+  text
+}
+
 fn print_table(kinds: Kinds, flat: Table<Text>) {
   Console.print("Rows")
   for row in flat.rows {
@@ -15,7 +24,7 @@ fn print_table(kinds: Kinds, flat: Table<Text>) {
   Console.print("Links")
   for index, link in flat.links {
     step = match link.step {
-      :handle(handler) => "on {kinds.name(handler.kind)}: {handler.action}"
+      :handle(handler) => "on {describe(kinds, handler)}: {handler.action}"
       :clean_up(action) => "clean up: {action}"
     }
 
@@ -42,6 +51,11 @@ fn main() {
       start: 4,
       end: 6,
       handlers: [on(any_kind, "roll back"), on(bad_data, "skip the row")],
+    },
+    Region {
+      start: 6,
+      end: 7,
+      handlers: [Handler { kind: any_kind, leaves_out: [timeout, bad_data], action: "log" }],
     },
   ]
 

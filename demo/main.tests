@@ -9,6 +9,7 @@ test "the demo prints its table, four failures and a warning" {
       1..2 -> link 1
       2..4 -> link 3
       4..6 -> link 5
+      6..7 -> link 6
     Links
       0  clean up: unlock
       1  on network: page someone -> link 0
@@ -16,6 +17,7 @@ test "the demo prints its table, four failures and a warning" {
       3  on timeout: retry -> link 2
       4  on bad data: skip the row -> link 1
       5  on any: roll back -> link 4
+      6  on any but not timeout or bad data: log
     Failures
       timeout at upload: retry
       network at upload: disconnect, then page someone
