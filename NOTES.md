@@ -44,5 +44,4 @@
 - A link keeps the kinds left out in the order given, with any repeats. So two handlers only share a
   link if their lists are equal, even where they catch the same kinds.
 - A cleanup's mark counts for nothing in a region that has no cleanup, and isn't refused.
-- A new field with a default isn't a breaking change, though a pattern that lists every field may
-  need changing.
+- When a record gains a field, a user's pattern that lists every field may need changing.

@@ -47,14 +47,45 @@ key. demo/main.stet is a longer program, which also prints its table.
 - A region covers `start` up to, but not including, `end`. Positions are any Ints, and regions can be
   listed in any order. Of two with the same range, the later is inside. An empty one covers nothing.
 - A signal tries the regions around it from the inside out, and each region's handlers in order. The
-  first handler for its kind, or for a kind above it, catches it.
+  first handler for its kind, or for a kind above it, catches it, unless that handler leaves it out.
 - A region's cleanup is listed when the signal leaves it uncaught. As with `try`/`catch`/`finally`,
   the region that catches the signal isn't left. If nothing catches it, every region is left.
-- Regions are refused if two partly overlap, if one ends before it starts, or if a handler's kind
-  isn't in the hierarchy.
+- Regions are refused if two partly overlap, if one ends before it starts, if a handler's kind
+  isn't in the hierarchy, or if a handler leaves out a kind that isn't strictly below its own.
 - A kind from another hierarchy is refused as unknown, unless this one has the same kind: one with
   the same number and name, below kinds with the same names. So `any_kind` works everywhere, and a
   hierarchy that's copied, or built again by the same calls, accepts the original's kinds.
+
+## Leaving kinds out
+A handler doesn't catch the kinds in its `leaves_out`, or any kind below them. Such a signal goes on
+as if that handler weren't there: to the region's later handlers, and then outward.
+
+```stet
+import local/handlers { Handler, Kinds, Region, any_kind }
+
+fn main() {
+  var kinds = Kinds.new()
+  network = kinds.add("network")
+  timeout = kinds.add("timeout", parent: network)
+  cancel = kinds.add("cancel")
+
+  retry = Handler<Text> { kind: network, leaves_out: [timeout], action: "retry" }
+  log = Handler<Text> { kind: any_kind, leaves_out: [cancel], action: "log" }
+  flat = handlers.compile(kinds, [Region { start: 0, end: 4, handlers: [retry, log] }])
+
+  for kind in [network, timeout, cancel] {
+    Console.print(flat.lookup(1, kind).handler else "uncaught")  // retry, log, uncaught
+  }
+}
+```
+
+- A kind may be listed twice, or with one above it. The handler's link has the list as you gave it,
+  so a machine that runs an emitted table has to go by it too.
+- Each listed kind has to be in the hierarchy, and strictly below the handler's own, even in an empty
+  region. Otherwise the `Refusal` is `:left_out_unknown` or `:left_out_not_below`, with the handler's
+  `HandlerId`. If both apply, it's the first.
+- `unreachable_handlers` doesn't report a handler that only gets what others leave out. Several
+  handlers can hide one between them, and the reason then only says what catches its own kind.
 
 ## Following a run
 A run is at a `Place`, which says which regions are open.
@@ -131,7 +162,7 @@ For n regions, a table has at most 2n rows, and at most one link for each handle
 that end with the same steps share those links, and neighbors with the same chain share a row.
 
 For signals and moves, a table keeps a copy of the regions and how they nest. With Int actions and
-one handler each, that's about 200 bytes a region, or as much again as the rows and links. An answer
+one handler each, that's about 220 bytes a region, or as much again as the rows and links. An answer
 is a binary search, or none from a handler or a cleanup, and then a walk through just the regions
 that it passes. Compiling a million nested regions and moving through all their 2 million positions
 takes 0.5 s.
@@ -141,11 +172,15 @@ have thousands of kinds and thousands of functions, give each function its own r
 and compile them into one table.
 
 Compiling takes O(n log n) time plus a hash lookup for each handler and cleanup, which is about 0.7 s
-for a million regions. A lookup is a binary search and a walk along one chain, or about 0.4 µs in
-that table when the first handler catches. Each handler on the way costs a walk up the hierarchy.
-Finding unreachable handlers took 0.3 to 0.6 s at that size. It sorts the regions, and then for each
-handler it does a few searches for each kind above the handler's own. So only a very deep hierarchy
-slows it down: with a handler for each kind of a chain that's 30,000 deep, it takes 3 s.
+for a million regions. A lookup is a binary search and a walk along one chain, or about 0.5 µs in
+that table when the first handler catches. Each handler on the way costs a walk up the hierarchy,
+and another for each kind that it leaves out. Checking the regions also walks from each kind that's
+left out up to its handler's own, which only matters in a hierarchy that's thousands deep.
+
+Finding unreachable handlers took 0.2 to 0.3 s at that size. It checks and sorts the regions, numbers
+the kinds, and then passes sets of kinds from the inside out, in O(m log² m) time for m handlers and
+kinds left out. Where 200,000 regions each leave out a different kind, compiling and finding them
+take about 0.5 s together.
 
 ## What's proved
 outward.stet and questions.stet define the outward search, and proved.stet states the laws that span
@@ -157,26 +192,29 @@ several calls.
   as unknown.
 - The cleanups are those of just the regions being left, once each, innermost first. (To tell them
   apart, this law gives each region its own number as its cleanup.) †
-- The handler is for the signal's kind or one above it, in a region around the position. There is
-  none only if no such handler exists. †
+- The handler is for the signal's kind or one above it, leaves out none of those, and is in a region
+  around the position. There is none only if no such handler exists. †
 
 **Signals and moves**
 - From any place, a signal or a move gives the same actions and places, in the same order, as
   searching the original regions.
 - A question is refused exactly when one of the three `RunError`s applies, and with the first.
 - From a position, a signal gets the same actions as a lookup. †
+- From any place, a handler never gets a signal of a kind that it leaves out, or of one below that. †
 - In any run that follows the answers, whichever handlers and cleanups fail, the cleanup that runs
   is always that of the innermost region that was entered and not yet cleaned up. No step runs
   outside such a region, and none is left once the run goes out or a signal is uncaught. So a
   cleanup runs exactly once for each entry. runs.stet keeps that account. †
 
 **Refusals**
-- Regions are refused exactly in the three cases above, and a refusal names a real fault.
+- Regions are refused exactly in the four cases above, and a refusal names a real fault.
 - Of several faults, it names the first in the order that NOTES.md gives. That order leaves no
   choice, so `compile` and `unreachable_handlers` name the same one. †
 
 **The table**
 - The rows are sorted and disjoint, and two that touch have different chains.
+- A position's chain has the handlers and cleanups of the regions around it, in order, and each
+  handler's link has the kinds that it leaves out, as they were given.
 - There are at most two rows for each region, and no more links than handlers and cleanups.
 - Chains with the same steps start at the same link, so chains that end alike share their ends. †
 
@@ -185,8 +223,8 @@ several calls.
   cleanup of a region that isn't empty, or a marked handler that can itself be reached.
 - `signal` gives a handler exactly when that search ends at it. †
 - Each is reported once, in the order given, with the first reason that's true of it: its region is
-  empty, an earlier handler there is the first to catch its kind, or inner regions catch that kind
-  at every position.
+  empty, an earlier handler there is the first to catch its own kind, or inner regions catch that
+  kind at every position.
 - Deleting all the reported handlers, or any of them, leaves regions that compile and that give the
   same answer to every lookup. deletion.stet says what deleting means. †
 - From any place but a reported handler, each signal and move also gives the same actions after
@@ -215,4 +253,4 @@ unless memory runs out.
 These are also only tested: the wording of messages, the runner above, that marks don't change the
 rows or links, and that nothing is reported once the reported handlers are all deleted. The tests
 also compare the package with a plain search on generated regions, follow generated runs, run it on
-a million regions, and limit its time and memory when there are many kinds.
+a million regions, and limit its time and memory when there are many kinds, or many are left out.
