@@ -81,9 +81,9 @@ fn main() {
 
 - A kind may be listed twice, or with one above it. The handler's link has the list as you gave it,
   so a machine that runs an emitted table has to go by it too.
-- Each listed kind has to be in the hierarchy, and strictly below the handler's own, even in an empty
-  region. Otherwise the `Refusal` is `:left_out_unknown` or `:left_out_not_below`, with the handler's
-  `HandlerId`. If both apply, it's the first.
+- Each listed kind has to be in the hierarchy, and strictly below the handler's own, even in an
+  empty region. Otherwise the `Refusal` is `:left_out_unknown` or `:left_out_not_below`, with the
+  handler's `HandlerId`. If both apply, it's the first.
 - `unreachable_handlers` doesn't report a handler that only gets what others leave out. Several
   handlers can hide one between them, and the reason then only says what catches its own kind.
 
@@ -177,10 +177,10 @@ that table when the first handler catches. Each handler on the way costs a walk 
 and another for each kind that it leaves out. Checking the regions also walks from each kind that's
 left out up to its handler's own, which only matters in a hierarchy that's thousands deep.
 
-Finding unreachable handlers took 0.2 to 0.3 s at that size. It checks and sorts the regions, numbers
-the kinds, and then passes sets of kinds from the inside out, in O(m log² m) time for m handlers and
-kinds left out. Where 200,000 regions each leave out a different kind, compiling and finding them
-take about 0.5 s together.
+Finding unreachable handlers took 0.2 to 0.3 s at that size. It checks and sorts the regions,
+numbers the kinds, and then passes sets of kinds from the inside out, with O(m log m) searches for m
+regions, handlers and kinds left out. Where 200,000 regions each leave out a different kind,
+compiling and finding them take about 0.5 s together.
 
 ## What's proved
 outward.stet and questions.stet define the outward search, and proved.stet states the laws that span
@@ -200,7 +200,7 @@ several calls.
   searching the original regions.
 - A question is refused exactly when one of the three `RunError`s applies, and with the first.
 - From a position, a signal gets the same actions as a lookup. †
-- From any place, a handler never gets a signal of a kind that it leaves out, or of one below that. †
+- From any place, a handler never gets a signal of a kind that it leaves out, or of one below it. †
 - In any run that follows the answers, whichever handlers and cleanups fail, the cleanup that runs
   is always that of the innermost region that was entered and not yet cleaned up. No step runs
   outside such a region, and none is left once the run goes out or a signal is uncaught. So a
