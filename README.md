@@ -184,16 +184,16 @@ compiling and finding them take about 0.5 s together.
 
 ## What's proved
 outward.stet and questions.stet define the outward search, and proved.stet states the laws that span
-several calls.
+several calls. Every rule here is proved for Int actions, and those without a † for Text too. The
+code only copies, compares and hashes actions.
 
 **Lookups**
 - A lookup in a compiled table gives the same cleanups and handler as searching outward through the
   original regions, for every position and every kind in its hierarchy. Any other kind is refused
   as unknown.
-- The cleanups are those of just the regions being left, once each, innermost first. (To tell them
-  apart, this law gives each region its own number as its cleanup.) †
-- The handler is for the signal's kind or one above it, leaves out none of those, and is in a region
-  around the position. There is none only if no such handler exists. †
+- The cleanups are those of just the regions being left, once each, innermost first. †
+- The handler is in a region around the position, is for the signal's kind or one above it, and
+  doesn't leave that signal out. A signal is uncaught only if there's no such handler. †
 
 **Signals and moves**
 - From any place, a signal or a move gives the same actions and places, in the same order, as
@@ -201,13 +201,12 @@ several calls.
 - A question is refused exactly when one of the three `RunError`s applies, and with the first.
 - From a position, a signal gets the same actions as a lookup. †
 - From any place, a handler never gets a signal of a kind that it leaves out, or of one below it. †
-- In any run that follows the answers, whichever handlers and cleanups fail, the cleanup that runs
-  is always that of the innermost region that was entered and not yet cleaned up. No step runs
-  outside such a region, and none is left once the run goes out or a signal is uncaught. So a
-  cleanup runs exactly once for each entry. runs.stet keeps that account. †
+- If a run follows the answers until it goes out or a signal is uncaught, a region's cleanup runs
+  exactly once for each time that the region was entered, even when marked handlers and cleanups
+  fail. Inner regions' cleanups run first, and each runs before any step outside its region. †
 
 **Refusals**
-- Regions are refused exactly in the four cases above, and a refusal names a real fault.
+- Regions are refused exactly in the four cases under "The rules", and a refusal names a real fault.
 - Of several faults, it names the first in the order that NOTES.md gives. That order leaves no
   choice, so `compile` and `unreachable_handlers` name the same one. †
 
@@ -219,16 +218,17 @@ several calls.
 - Chains with the same steps start at the same link, so chains that end alike share their ends. †
 
 **Unreachable handlers**
-- A handler is reported exactly when no search ends at it, for any kind, from a position, a marked
-  cleanup of a region that isn't empty, or a marked handler that can itself be reached.
-- `signal` gives a handler exactly when that search ends at it. †
+- A handler is reported exactly when searching the original regions brings no signal to it. Signals
+  of any kind can come from positions, from marked cleanups of regions that aren't empty, and from
+  marked handlers that can themselves be reached.
+- The report agrees with the table: `signal` gives a handler exactly when that search does. †
 - Each is reported once, in the order given, with the first reason that's true of it: its region is
   empty, an earlier handler there is the first to catch its own kind, or inner regions catch that
   kind at every position.
 - Deleting all the reported handlers, or any of them, leaves regions that compile and that give the
   same answer to every lookup. deletion.stet says what deleting means. †
-- From any place but a reported handler, each signal and move also gives the same actions after
-  that, and never leads to a reported handler. This is proved for one question at a time, and whole
+- Deleting them also changes the actions of no signal or move, from any place but a reported
+  handler, and no such signal leads to one. This is proved for one question at a time, and whole
   runs are compared in tests. †
 
 **Kinds**
@@ -242,8 +242,11 @@ Compiling, lookups, signals, moves and finding unreachable handlers always end, 
 unless memory runs out.
 
 ### Where the proofs stop
-- They're checked for Int actions, and all but those marked † for Text too. The code only copies,
-  compares and hashes actions.
+- A run isn't covered once one of its questions is refused, as when an unmarked cleanup fails, or a
+  step raises a kind that the table doesn't have. The runner above then stops with the `RunError`,
+  and its remaining cleanups don't run. To get them, move `:out` from the place that asked.
+- `stet release` refuses a program that says `must not panic` and uses this package, since that
+  line doesn't draw on these proofs. It accepts `must only panic explicitly`.
 - A `Kind` is a number and a 128-bit hash, by SHA-256, of the names that lead to it from the root.
   Each call checks both against its hierarchy, and it's proved that a kind which doesn't match is
   refused. That different names give different hashes is only tested, and can't always hold. But
