@@ -35,3 +35,40 @@ Each is documented or looks deliberate, but could hurt a user. The worst is firs
    NOTES.md). For "network but not timeout", "timeout" and "network" in one region, it says that
    handler 2 is never reached, "as handler 0 catches its kind first". That's true, but a reader may
    take handler 0 to cover for it alone, when it's handler 1 that takes the timeouts.
+
+## 2027-01-09, at cd93fbd
+**No bug found.** This looked where the review above didn't, and its four points still stand.
+
+### What was tried
+All of it was from separate programs that add the package, or in a scratch clone. None is committed.
+- **Whole runs.** The README's runner ran 30,000 random jobs, each also written as a Python program
+  with real `try`, `except` and `finally`. They had retries, returns, kinds left out, and marked
+  handlers and cleanups that fail. Every step, handler and cleanup came in the same order.
+- **26 types of action,** against the same regions with Ints: narrow and wide integers, nested
+  optionals, empty and padded records, arrays, lists, and the package's own `Kind` and `Place`.
+  Nothing differed in a plain or a development build, in JavaScript or in Wasm, and valgrind found
+  nothing. A release with `must only panic explicitly` and a variant action passed and ran.
+- **Reports on 600 hierarchies of 3,000 kinds,** with up to 150 handlers in a region and over 1,000
+  kinds left out by one. Each named just the handlers that `signal` never gave, when asked about
+  every kind from every place that can signal. Once those were deleted, nothing was reported.
+- **Sharing and misuse.** A constant table of 2,000 regions answers as one built at run time does,
+  also from 64 tasks at once. Editing a `Frozen` action later doesn't change a table. A user's code
+  can't forge a `Kind`, or edit a table's rows or links.
+- **Time and memory.** A million regions in six orders, with many ties, took at most 0.6 s to
+  compile. 100,000 regions that share a 1 MB action took 5 ms. Memory stayed flat over 10,000 rounds
+  of compiling, asking and being refused.
+- **The gate,** which passes. It says that tree.stet's loop invariants are "not proved, since this
+  program doesn't build their code". Yet a fault planted in that loop, for region 987,654 alone,
+  made `stet prove` fail, so `signal` is covered.
+
+### For the owner to decide
+1. **A published release doesn't spare its users any proofs.** `stet publish` passes, but warns that
+   `reachable_from_a_source` (questions.stet) isn't proved "for every importer", and that programs
+   which trust the package will have to prove all the claims that they rely on. No answer is wrong.
+2. **Links can't be printed or encoded whole,** though the README offers them "to print or to emit".
+   `"{flat.links}"` doesn't compile, nor does `json.encode` of them, as a `Kind` has no encoding. A
+   user has to write each part out, as the demo does. `Kinds` also has no call that lists its kinds
+   or gives a parent, which the machine that runs an emitted table needs. Should it have?
+3. **Comparing actions can be slow, and the README only counts a hash lookup.** Two equal actions,
+   built apart, that each double a `Frozen` node 40 times, hadn't compiled after 100 s. At 26 times
+   it's 0.3 s. That input is contrived, so it isn't counted as a bug.
