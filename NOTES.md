@@ -1,10 +1,7 @@
 # Notes
 
 ## Open questions about the spec
-- **What reason should the report give when several handlers hide one between them?** That can now
-  happen, as when "network but not timeout" and "timeout" come before "network". The ticket doesn't
-  say, so we keep the three reasons, and they speak of the handler's own kind: here, that handler 0
-  is the first to catch network. They don't name whoever catches the kinds below it.
+None.
 
 ## Rules that must always hold
 1. Every answer is the one that searching my original regions gives, for every place, kind and
@@ -38,6 +35,8 @@
 - Two nested regions with equal cleanups each have theirs listed, so that value appears twice.
 - Unreachable handlers are listed in the order that they were given. They don't stop a compile, and
   they stay in the table's chains.
+- When several handlers hide one between them, the report's reason speaks of the handler's own kind.
+  So if "network but not timeout" and "timeout" come before "network", it only names handler 0.
 - Names of kinds are compared exactly, so "io" and "IO" are different kinds.
 - Marks don't change the rows or the links. A link can serve several regions, so its handler is
   never marked.
