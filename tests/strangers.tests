@@ -87,3 +87,11 @@ test "two small hierarchies share a kind exactly when its number and its path ar
     }
   }
 }
+
+test "the refusal of another hierarchy's kind 1 doesn't deny that ours has one" {
+  var kinds = Kinds.new(), others = Kinds.new()
+  network = kinds.add("network")
+  flat = compile(kinds, catching(network))
+  expect flat.lookup(0, others.add("stranger")) fails error
+    and "{error}" == "kind 1 comes from another hierarchy, or was added after compiling"
+}
