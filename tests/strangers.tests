@@ -95,3 +95,20 @@ test "the refusal of another hierarchy's kind 1 doesn't deny that ours has one" 
   expect flat.lookup(0, others.add("stranger")) fails error
     and "{error}" == "kind 1 comes from another hierarchy, or was added after compiling"
 }
+
+test "every call that refuses a kind gives its number, and both ways that it can be unknown" {
+  var kinds = Kinds.new(), others = Kinds.new()
+  network = kinds.add("network")
+  (flat, early) = (compile(kinds, catching(network)), copy kinds)
+  late = kinds.add("late")
+  (parse, disk, cancel) = (others.add("parse"), others.add("disk"), others.add("cancel"))
+
+  kind = each(parse, disk, cancel, late)
+  words = "kind {kind.id} comes from another hierarchy, or was added after compiling"
+  expect flat.lookup(0, kind) fails error and "{error}" == words
+  expect flat.signal(:position(0), kind) fails error and "{error}" == words
+  expect early.name(kind) fails error and "{error}" == words
+  if kind != late {
+    expect kinds.add("child", kind) fails error and "{error}" == words
+  }
+}
