@@ -37,6 +37,8 @@ None.
   they stay in the table's chains.
 - When several handlers hide one between them, the report's reason speaks of the handler's own kind.
   So if "network but not timeout" and "timeout" come before "network", it only names handler 0.
+- A call that's given an unknown kind can't tell why it's unknown, so it always says "kind 1 comes
+  from another hierarchy, or was added after compiling", with the kind's number.
 - Names of kinds are compared exactly, so "io" and "IO" are different kinds.
 - Marks don't change the rows or the links. A link can serve several regions, so its handler is
   never marked.

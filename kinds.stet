@@ -18,7 +18,8 @@ KindError is Shown {
   fn text(self) -> Text {
     match self {
       :duplicate_name(name) => "there is already a kind named \"{name}\""
-      :unknown_kind(kind) => "kind {kind.id} isn't in this hierarchy"
+      :unknown_kind(kind) =>
+        "kind {kind.id} comes from another hierarchy, or was added after compiling"
     }
   }
 }

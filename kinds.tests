@@ -44,7 +44,8 @@ test "a kind from another hierarchy is unknown, even if this one has a kind with
 
 test "errors say what's wrong" {
   expect "{KindError.duplicate_name("io")}" == `there is already a kind named "io"`
-  expect "{KindError.unknown_kind(Kind { ..any_kind, id: 7 })}" == "kind 7 isn't in this hierarchy"
+  expect "{KindError.unknown_kind(Kind { ..any_kind, id: 7 })}"
+    == "kind 7 comes from another hierarchy, or was added after compiling"
 }
 
 // With so few names, a list of calls often repeats one.

@@ -143,5 +143,6 @@ test "each refusal is put in words" {
     == "handler 2 of region 1 doesn't exist, or its region is empty"
   expect "{RunError.unmarked(:cleanup(1))}"
     == "the cleanup of region 1 isn't marked as one that may fail"
-  expect "{RunError.unknown_kind(stranger())}" == "kind 1 isn't in this hierarchy"
+  expect "{RunError.unknown_kind(stranger())}"
+    == "kind 1 comes from another hierarchy, or was added after compiling"
 }
