@@ -41,28 +41,27 @@ fn first_failure(cleanups: [Call<Text>], job: Job) -> (Place, Kind)? {
   none
 }
 
-type Job { network: Kind, timeout: Kind }
+// What each step and handler asks for, and which cleanups fail with which kinds.
+type Job { steps: List<Next>, handlers: Map<Text, Next>, failing_cleanups: Map<Text, Kind> }
 
 fn Job.step(self, position: Int) -> Next {
   Console.print("step {position}")
-  match position {
-    2 => :raise(@timeout)
-    3 => :go(:out)
-    else => :go(:position(position + 1))
-  }
+  @steps[position]
 }
 
 fn Job.handle(self, action: Str) -> Next {
   Console.print(action)
-  :go(:position(if action == "retry" { 2 } else { 3 }))
+  @handlers[action]
 }
 
 fn Job.clean_up(self, action: Str) -> Kind? {
   Console.print(action)
-  if action == "close" { @network } else { none }
+  @failing_cleanups.get(action)
 }
 
-fn main() {
+type Demo { kinds: Kinds, regions: List<Region<Text>>, job: Job }
+
+fn Demo.new() -> Demo {
   var kinds = Kinds.new()
   network = kinds.add("network")
   timeout = kinds.add("timeout", network)
@@ -80,6 +79,17 @@ fn main() {
     Region { start: 2, end: 3, cleanup: "close", cleanup_may_fail: true },
   ]
 
-  uncaught = run(handlers.compile(kinds, regions), Job { network, timeout })
+  job = Job {
+    steps: [:go(:position(1)), :go(:position(2)), :raise(timeout), :go(:out)],
+    handlers: Map.of_pairs([("retry", Next.go(:position(2))), ("skip", Next.go(:position(3)))]),
+    failing_cleanups: Map.of_pairs([("close", network)]),
+  }
+
+  Demo { kinds, regions, job }
+}
+
+fn main() {
+  Demo { kinds, regions, job } = Demo.new()
+  uncaught = run(handlers.compile(kinds, regions), job)
   Console.print(if uncaught is some(kind) { "uncaught: {kinds.name(kind)}" } else { "done" })
 }
