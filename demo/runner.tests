@@ -1,4 +1,7 @@
+import handlers { HandlerId, RunError }
 import system { FakeLog, FakeStdout }
+
+import ../tests/model { KindNumber, Plan, Position, World, around, build, may_fail, places }
 
 test "a cleanup's failure replaces the timeout, and each cleanup still runs once" {
   var stdout = FakeStdout.new()
@@ -55,6 +58,109 @@ test "when an unmarked handler fails, its own region is cleaned up too" {
     "unlock",
     "handler 0 of region 1 isn't marked as one that may fail",
   ]
+}
+
+// The line that the job prints at a place, which is also the action there.
+fn name(place: Place) -> Text {
+  match place {
+    :position(position) => "step {position}"
+    :handler(id) => "handler {id.handler} of {id.region}"
+    :cleanup(region) => "cleanup {region}"
+  }
+}
+
+fn named_regions(world: World) -> List<Region<Text>> {
+  List.filled_by(world.regions.size, index => {
+    region = world.regions[index]
+    Region<Text> {
+      start: region.start,
+      end: region.end,
+      handlers: List.filled_by(region.handlers.size, at => Handler<Text> {
+        kind: region.handlers[at].kind,
+        action: name(:handler(HandlerId { region: index, handler: at })),
+        may_fail: region.handlers[at].may_fail,
+        leaves_out: region.handlers[at].leaves_out,
+      }),
+      cleanup: region.cleanup.map(_ => name(:cleanup(index))),
+      cleanup_may_fail: region.cleanup_may_fail,
+    }
+  })
+}
+
+// A job that takes its steps in this order, and raises these kinds. A handler carries on after the
+// last of its region's steps, so no step runs twice.
+fn job_of(world: World, order: [Int], raised: Map<Place, Kind>) -> Job {
+  var job = Job { steps: List.filled(10, Next.go(:out)), handlers: Map(), failing_cleanups: Map() }
+  for place in places(world) {
+    match place {
+      :position(position) => if order.find(position) is some(at) {
+        job.steps[position] = raised.get(place).map(kind => Next.raise(kind)) else after(order, at)
+      }
+      :handler(id) => {
+        last =
+          order.find_last_where(position => around(world, position).has(id.region)) else continue
+        job.handlers[name(place)] =
+          raised.get(place).map(kind => Next.raise(kind)) else after(order, last)
+      }
+      :cleanup(_) => if raised.get(place) is some(kind) { job.failing_cleanups[name(place)] = kind }
+    }
+  }
+
+  job
+}
+
+fn after(order: [Int], at: Int) -> Next {
+  :go(if order.get(at + 1) is some(position) { :position(position) } else { :out })
+}
+
+// Any place may fail, marked or not. A failure with no number has a kind that the table doesn't.
+test "however a run stops, each region that it entered is cleaned up once, innermost first" (
+  plan: Plan,
+  jumps: List<Position>,
+  failures: List<(u8, KindNumber?)>,
+) {
+  world = build(plan)
+  var order: List<Int> = [0], raised = Map<Place, Kind>(), grown = copy world.kinds
+  for position in jumps { order.push_unique(position) }
+
+  (late, all_places) = (grown.add("late"), places(world))
+  for (pick, number) in failures {
+    raised[all_places[all_places.size - 1 - pick % all_places.size]] =
+      number.map(known => world.all_kinds[known]) else late
+  }
+
+  var lines =
+    transcript(handlers.compile(world.kinds, named_regions(world)), job_of(world, order, raised))
+  ending = lines.pop() else panic("a transcript has an ending")
+
+  // The regions that were entered and whose cleanups haven't run, outermost first.
+  var owed = List<Size>(), refusal: RunError? = none
+  for line in lines {
+    place = all_places.first_where(known => name(known) == line) else panic("each line is a place")
+    expect refusal is none or place is :cleanup(_)
+    match place {
+      :position(position) => {
+        open = around(world, position)
+          .reversed()
+          .filter(index => world.regions[index].cleanup is not none)
+        expect open.first_items(owed.size) == owed
+        owed = open
+      }
+      :cleanup(region) => { expect owed.pop() == region }
+      :handler(_) => {}
+    }
+
+    if refusal is none and raised.get(place) is some(kind) {
+      if not may_fail(world, place) {
+        refusal = :unmarked(place)
+      } else if kind == late {
+        refusal = :unknown_kind(kind)
+      }
+    }
+  }
+
+  expect owed == []
+  expect if refusal is some(first) { ending == "{first}" } else { ending is "done" | "uncaught" }
 }
 
 const readme: [u8] = embed "../README.md"
