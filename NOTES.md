@@ -8,8 +8,9 @@ None.
    target. From a position, a signal gets the same actions as a lookup.
 2. The cleanup of each region that a signal or a move leaves is listed once, innermost first, and no
    other cleanup is listed.
-3. In any run that follows the answers until it goes out or a signal is uncaught, each time a region
-   is entered its cleanup runs exactly once, innermost first, even when handlers and cleanups fail.
+3. By the time the runner stops, each time a region was entered its cleanup has run exactly once,
+   innermost first, even when handlers and cleanups fail or a question is refused. After a refusal
+   it runs no step or handler, and it stops with that refusal, whichever cleanups then fail.
 4. A handler only gets signals of its own kind, or of a kind below it, from inside its own region.
    It never gets one of a kind that it leaves out, or of a kind below that.
    A kind from another hierarchy is never taken for a different kind that has its number.

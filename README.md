@@ -107,11 +107,15 @@ A run is at a `Place`, which says which regions are open.
 - A question is refused with the first `RunError` that applies: `:unknown_place` if the handler or
   cleanup doesn't exist or its region is empty, `:unmarked` for a signal from one with no mark, and
   then `:unknown_kind`.
+- After a refusal, the regions that were open still are. Move `:out` from the place that asked, and
+  run every cleanup of that answer, even if some fail.
 - `unreachable_handlers` counts the signals of marked cleanups, unless their regions are empty, and
   of marked handlers that can themselves be reached. The table still answers questions from an
   unreachable handler.
 
-Here's a whole runner, where `job` is your own code. demo/runner.stet has it with a job to run.
+Here's a whole runner, where `job` is your own code. demo/runner.stet has it with a job to run. Have
+your job catch its own errors and return them as kinds, since the runner doesn't clean up after a
+call that panics, or that fails by Stet's `fail`.
 
 ```stet
 import local/handlers { Call, Kind, Place, Route, Table, Target }
@@ -119,13 +123,15 @@ import local/handlers { Call, Kind, Place, Route, Table, Target }
 // What a step or a handler asks for when it's done.
 type Next = go(Target) | raise(Kind)
 
-// Returns the kind of the signal that nobody caught, if there was one.
+// Returns the kind of the signal that nobody caught, if there was one. If the table refuses a
+// question, it cleans up and then fails with that refusal.
 fn run(flat: Table<Text>, job: Job) -> Kind? {
   var place = Place.position(0), next = job.step(0)
   loop {
-    route = match next {
-      :go(target) => Route { cleanups: flat.move(place, target), handler: none }
-      :raise(kind) => flat.signal(place, kind)
+    route = ask(flat, place, next) catch refusal {
+      // The open regions are still left. If a cleanup fails now, the rest run all the same.
+      for cleanup in flat.move(place, :out) { _ = job.clean_up(cleanup.action) }
+      fail refusal
     }
 
     if first_failure(route.cleanups, job) is some((cleanup, kind)) {
@@ -144,6 +150,13 @@ fn run(flat: Table<Text>, job: Job) -> Kind? {
         :raise(kind) => return kind
       }
     }
+  }
+}
+
+fn ask(flat: Table<Text>, place: Place, next: Next) -> Route<Text> {
+  match next {
+    :go(target) => Route { cleanups: flat.move(place, target), handler: none }
+    :raise(kind) => flat.signal(place, kind)
   }
 }
 
@@ -243,8 +256,7 @@ unless memory runs out.
 
 ### Where the proofs stop
 - A run isn't covered once one of its questions is refused, as when an unmarked cleanup fails, or a
-  step raises a kind that the table doesn't have. The runner above then stops with the `RunError`,
-  and its remaining cleanups don't run. To get them, move `:out` from the place that asked.
+  step raises a kind that the table doesn't have.
 - `stet release` refuses a program that says `must not panic` and uses this package, since that
   line doesn't draw on these proofs. It accepts `must only panic explicitly`.
 - A `Kind` is a number and a 128-bit hash, by SHA-256, of the names that lead to it from the root.

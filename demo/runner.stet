@@ -4,13 +4,15 @@ import handlers { Call, Handler, Kind, Kinds, Place, Region, Route, Table, Targe
 // What a step or a handler asks for when it's done.
 type Next = go(Target) | raise(Kind)
 
-// Returns the kind of the signal that nobody caught, if there was one.
+// Returns the kind of the signal that nobody caught, if there was one. If the table refuses a
+// question, it cleans up and then fails with that refusal.
 fn run(flat: Table<Text>, job: Job) -> Kind? {
   var place = Place.position(0), next = job.step(0)
   loop {
-    route = match next {
-      :go(target) => Route { cleanups: flat.move(place, target), handler: none }
-      :raise(kind) => flat.signal(place, kind)
+    route = ask(flat, place, next) catch refusal {
+      // The open regions are still left. If a cleanup fails now, the rest run all the same.
+      for cleanup in flat.move(place, :out) { _ = job.clean_up(cleanup.action) }
+      fail refusal
     }
 
     if first_failure(route.cleanups, job) is some((cleanup, kind)) {
@@ -29,6 +31,13 @@ fn run(flat: Table<Text>, job: Job) -> Kind? {
         :raise(kind) => return kind
       }
     }
+  }
+}
+
+fn ask(flat: Table<Text>, place: Place, next: Next) -> Route<Text> {
+  match next {
+    :go(target) => Route { cleanups: flat.move(place, target), handler: none }
+    :raise(kind) => flat.signal(place, kind)
   }
 }
 
