@@ -217,6 +217,8 @@ code only copies, compares and hashes actions.
 - If a run follows the answers until it goes out or a signal is uncaught, a region's cleanup runs
   exactly once for each time that the region was entered, even when marked handlers and cleanups
   fail. Inner regions' cleanups run first, and each runs before any step outside its region. †
+- The same holds if a signal is refused, and the run then moves `:out` from the place that asked and
+  runs all those cleanups. No move in a run is ever refused. †
 
 **Refusals**
 - Regions are refused exactly in the four cases under "The rules", and a refusal names a real fault.
@@ -255,8 +257,8 @@ Compiling, lookups, signals, moves and finding unreachable handlers always end, 
 unless memory runs out.
 
 ### Where the proofs stop
-- A run isn't covered once one of its questions is refused, as when an unmarked cleanup fails, or a
-  step raises a kind that the table doesn't have.
+- The rules about runs are proved of a loop in proved.stet that asks the table as the runner above
+  does. The runner itself is only tested, on generated jobs that may fail anywhere.
 - `stet release` refuses a program that says `must not panic` and uses this package, since that
   line doesn't draw on these proofs. It accepts `must only panic explicitly`.
 - A `Kind` is a number and a 128-bit hash, by SHA-256, of the names that lead to it from the root.
@@ -265,7 +267,7 @@ unless memory runs out.
   someone who chooses the names would have to try about 2^64 of them to find two with one hash.
 - Nothing is proved about time or memory, apart from the number of rows and links.
 
-These are also only tested: the wording of messages, the runner above, that marks don't change the
+These are also only tested: the wording of messages, that marks don't change the
 rows or links, and that nothing is reported once the reported handlers are all deleted. The tests
 also compare the package with a plain search on generated regions, follow generated runs, run it on
 a million regions, and limit its time and memory when there are many kinds, or many are left out.

@@ -277,14 +277,16 @@ pub type Question = signal(Kind) | move(Target)
 pub data Turn { question: Question, failing: Size? }
 
 // Whatever a run asks and whatever fails, it only ever runs the cleanup of the innermost region
-// that it has entered and not yet cleaned up, and none is owed once it's over. This returns the
-// places that it visits, and whether it went out or had a signal that wasn't caught.
+// that it has entered and not yet cleaned up, and none is owed once it's over. That's when it goes
+// out, has a signal that isn't caught, or is refused and so moves out. This returns the places that
+// it visits, and whether it's over.
 pub fn runs_clean_up_once(
   kinds: Kinds,
   regions: [Region<Int>],
   start: Int,
   turns: [Turn],
 ) -> (List<Place>, Bool) {
+  claim succeeds == is_acceptable(kinds, regions)
   claim if succeeds {
     owed_after(regions, result.0) is some(owed) and (owed.is_empty() or not result.1)
   }
@@ -299,7 +301,12 @@ pub fn runs_clean_up_once(
       and owed_after(regions, visited) == some(owed_at(regions, place))
 
     route = match turn.question {
-      :signal(kind) => flat.signal(place, kind)
+      :signal(kind) => flat.signal(place, kind) catch _ {
+        rest = flat.move(place, :out)
+        proof a_move_pays_its_way(kinds, regions, place, :out, rest)
+        visit_cleanups(kinds, regions, rest, edit place, edit visited)
+        return (visited, true)
+      }
       :move(target) => Route { cleanups: flat.move(place, target), handler: none }
     }
 
