@@ -1,5 +1,7 @@
 // Printing a whole table and its hierarchy, for a machine that runs it elsewhere.
-import handlers { Handler, Kind, Kinds, Region, Table, any_kind, compile }
+import handlers { Handler, Kind, Kinds, Outcome, Region, Row, Table, any_kind, compile, unreachable_handlers }
+
+import ./model { Plan, build }
 
 fn hierarchy() -> Kinds {
   var kinds = Kinds.new()
@@ -34,6 +36,24 @@ test "a link prints as its step, and the link that follows" {
   ]
 }
 
+test "a link prints the kinds that it leaves out as they were given" {
+  leaves_out = ["disk", "timeout", "network", "disk"].map(name => named(name))
+  handlers = [Handler<Int> { kind: any_kind, leaves_out, action: 7, may_fail: true }]
+  flat = compile(hierarchy(), [Region { start: 0, end: 1, handlers }])
+  expect "{flat.links[0]}" == "on kind 0 but not kind 3 or kind 2 or kind 1 or kind 3: 7"
+}
+
+type Ticket { number: Int }
+
+test "an action that can't be printed works for everything else" {
+  ticket = Ticket { number: 7 }
+  regions = [Region<Ticket> { start: 0, end: 1, cleanup: ticket }]
+  flat = compile(hierarchy(), regions)
+  expect flat.links[0].step == :clean_up(ticket) and flat.lookup(0, any_kind).cleanups == [ticket]
+  expect flat.signal(:position(0), any_kind).cleanups == flat.move(:position(0), :out)
+  expect unreachable_handlers(hierarchy(), regions).is_empty()
+}
+
 test "the rows and the links each print in one go" {
   flat = logging_table()
   expect "{flat.rows}" == "[Row \{ start: 0, end: 4, chain: 2 }]"
@@ -58,4 +78,57 @@ test "another hierarchy's kind has no parent or name here, and no answer" {
   expect kinds.name(stranger) fails error and "{error}" == words
   expect flat.lookup(0, stranger) fails error and "{error}" == words
   expect flat.signal(:position(0), stranger) fails error and "{error}" == words
+}
+
+// A machine that only has the rows, the links as they print, and each printed kind's parent.
+type Machine { rows: List<Row>, links: List<Text>, parents: Map<Text, Text?> }
+
+fn number(text: Str) -> Int { text.to_int() else panic("it's a number") }
+
+fn Machine.is_a(self, kind: Str, ancestor: Str) -> Bool {
+  kind == ancestor or (@parents[kind] is some(parent) and @is_a(parent, ancestor))
+}
+
+fn Machine.catches(self, handler: Str, kind: Str) -> Bool {
+  (own, left_out) = handler.trim_prefix("on ").cut_text(" but not ")
+  @is_a(kind, own)
+    and not (left_out is some(listed) and listed.split_text(" or ").any(out => @is_a(kind, out)))
+}
+
+fn Machine.lookup(self, position: Int, kind: Str) -> Outcome<Int> {
+  var cleanups = List<Int>()
+  var chain: Int? = @rows.first_where(row => row.start <= position < row.end)?.chain
+  while chain is some(link) {
+    (step, next) = @links[link].cut_text(" -> link ")
+    (head, tail) = step.cut_text(": ")
+    action = number(tail else panic("a step has an action"))
+    if head == "clean up" {
+      cleanups.push(action)
+    } else if @catches(head, kind) {
+      return Outcome { cleanups, handler: action }
+    }
+
+    chain = next.map(text => number(text))
+  }
+
+  Outcome { cleanups, handler: none }
+}
+
+test "what's printed of a table and its hierarchy is enough to answer every lookup" (plan: Plan) {
+  world = build(plan)
+  flat = compile(world.kinds, world.regions)
+  machine = Machine {
+    rows: flat.rows,
+    links: flat.links.map(link => "{link}"),
+    parents: Map.of(
+      world.kinds.all(),
+      kind => ("{kind}", world.kinds.parent(kind).map(parent => "{parent}")),
+    ),
+  }
+
+  for position in -1..=9 {
+    for kind in world.all_kinds {
+      expect machine.lookup(position, "{kind}") == flat.lookup(position, kind)
+    }
+  }
 }
