@@ -21,7 +21,9 @@ None.
 7. The rows are sorted and disjoint, and the table stays small: nesting never copies a chain, and
    the rest only grows in step with the regions, handlers, cleanups and kinds left out.
 8. An answer takes a search, plus time for the regions that it passes, however many others are open.
-9. Where no handler leaves anything out, rows, links and answers are as if handlers had no such list.
+9. Where no handler leaves anything out, rows, links and answers are as if handlers had no such
+   list.
+10. The rows, the links and what the hierarchy lists are enough to work out every lookup's answer.
 
 ## Other rules
 - If regions have several faults, the refusal names one. Backward ranges and faults of handlers come
@@ -43,7 +45,7 @@ None.
 - Names of kinds are compared exactly, so "io" and "IO" are different kinds.
 - Marks don't change the rows or the links. A link can serve several regions, so its handler is
   never marked.
-- A link keeps the kinds left out in the order given, with any repeats. So two handlers only share a
-  link if their lists are equal, even where they catch the same kinds.
+- A link keeps the kinds left out in the order given, with any repeats, and prints them so. Two
+  handlers only share a link if their lists are equal, even where they catch the same kinds.
 - A cleanup's mark counts for nothing in a region that has no cleanup, and isn't refused.
 - When a record gains a field, a user's pattern that lists every field may need changing.

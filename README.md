@@ -36,6 +36,7 @@ key. demo/main.stet is a longer program, which also prints its table.
 | `Kinds.new()` | Starts a hierarchy. Its root is `any_kind`, named "any", whose handlers catch everything. |
 | `kinds.add(name, parent)` | Adds a kind, by default below the root. It fails if the name is taken. |
 | `kinds.find(name)`, `kinds.name(kind)`, `kinds.has(kind)`, `kinds.is_a(kind, ancestor)` | Read the hierarchy. |
+| `kinds.all()`, `kinds.parent(kind)` | List the kinds in the order of their numbers, and give a kind's parent, or none for the root. Like `name`, `parent` fails for an unknown kind. |
 | `compile(kinds, regions)` | Returns a `Table`, or fails with a `Refusal` that names the regions at fault. |
 | `flat.lookup(position, kind)` | Returns the `cleanups` to run in order, and then the `handler`, or none. It fails for a kind that the hierarchy didn't have when the table was compiled. |
 | `flat.signal(place, kind)` | Like `lookup`, but from any `Place`, and each cleanup and the handler is a `Call`, with its `action` and its `place`. |
@@ -44,8 +45,9 @@ key. demo/main.stet is a longer program, which also prints its table.
 | `unreachable_handlers(kinds, regions)` | Lists each handler that no signal can reach, and why. |
 
 ## The rules
-- A region covers `start` up to, but not including, `end`. Positions are any Ints, and regions can be
-  listed in any order. Of two with the same range, the later is inside. An empty one covers nothing.
+- A region covers `start` up to, but not including, `end`. Positions are any Ints, and regions can
+  be listed in any order. Of two with the same range, the later is inside. An empty one covers
+  nothing.
 - A signal tries the regions around it from the inside out, and each region's handlers in order. The
   first handler for its kind, or for a kind above it, catches it, unless that handler leaves it out.
 - A region's cleanup is listed when the signal leaves it uncaught. As with `try`/`catch`/`finally`,
@@ -87,6 +89,20 @@ fn main() {
 - `unreachable_handlers` doesn't report a handler that only gets what others leave out. Several
   handlers can hide one between them, and the reason then only says what catches its own kind.
 
+## Printing a table
+A kind prints as its number, as in `kind 1`. A link can be printed if its action can, and so can the
+list of them, as `"{flat.links}"`. These are links 0, 1 and 2 of one table:
+
+```
+clean up: close
+on kind 1: retry -> link 0
+on kind 0 but not kind 2 or kind 3: log -> link 1
+```
+
+To answer every lookup, a machine needs just the rows, the links, and the `parent` of each kind in
+`kinds.all()`. List the kinds before you add any more, since the table refuses those that came
+later.
+
 ## Following a run
 A run is at a `Place`, which says which regions are open.
 
@@ -101,9 +117,9 @@ A run is at a `Place`, which says which regions are open.
 - A handler or a cleanup can only signal if it's **marked**, by `may_fail: true` on its `Handler` or
   `cleanup_may_fail: true` on its `Region`. It can then fail with any kind. When a cleanup fails,
   drop the rest of the answer, and ask again from that cleanup's place.
-- A **move** lists the cleanups of the open regions that don't cover its target, innermost first. Use
-  it for the next step, a jump, and carrying on or retrying after a handler. A return or a cancel
-  moves `:out`, and leaves them all. A move needs no mark, and may enter regions anywhere.
+- A **move** lists the cleanups of the open regions that don't cover its target, innermost first.
+  Use it for the next step, a jump, and carrying on or retrying after a handler. A return or a
+  cancel moves `:out`, and leaves them all. A move needs no mark, and may enter regions anywhere.
 - A question is refused with the first `RunError` that applies: `:unknown_place` if the handler or
   cleanup doesn't exist or its region is empty, `:unmarked` for a signal from one with no mark, and
   then `:unknown_kind`.
@@ -171,8 +187,9 @@ fn first_failure(cleanups: [Call<Text>], job: Job) -> (Place, Kind)? {
 ```
 
 ## Size and speed
-For n regions, a table has at most 2n rows, and at most one link for each handler and cleanup. Chains
-that end with the same steps share those links, and neighbors with the same chain share a row.
+For n regions, a table has at most 2n rows, and at most one link for each handler and cleanup.
+Chains that end with the same steps share those links, and neighbors with the same chain share a
+row.
 
 For signals and moves, a table keeps a copy of the regions and how they nest. With Int actions and
 one handler each, that's about 220 bytes a region, or as much again as the rows and links. An answer
@@ -184,8 +201,8 @@ A table also keeps 24 bytes for each kind in its hierarchy, which compiling has 
 have thousands of kinds and thousands of functions, give each function its own range of positions,
 and compile them into one table.
 
-Compiling takes O(n log n) time plus a hash lookup for each handler and cleanup, which is about 0.7 s
-for a million regions. A lookup is a binary search and a walk along one chain, or about 0.5 µs in
+Compiling takes O(n log n) time plus a hash lookup for each handler and cleanup, which is about 0.7
+s for a million regions. A lookup is a binary search and a walk along one chain, or about 0.5 µs in
 that table when the first handler catches. Each handler on the way costs a walk up the hierarchy,
 and another for each kind that it leaves out. Checking the regions also walks from each kind that's
 left out up to its handler's own, which only matters in a hierarchy that's thousands deep.
@@ -250,7 +267,9 @@ code only copies, compares and hashes actions.
 - `add` makes one new kind below the given parent, and fails only for a taken name or an unknown
   parent. `find` and `name` then give back what it was given. Every other name still finds what it
   did, and every other kind keeps its name and parent.
-- `name` refuses a kind as unknown exactly when it isn't in the hierarchy.
+- `all` lists just the hierarchy's kinds, in the order of their numbers. `parent` gives back the one
+  that `add` was given, and none only for the root.
+- `name` and `parent` refuse a kind as unknown exactly when it isn't in the hierarchy.
 - `is_a` is true exactly when going from parent to parent leads from the one kind to the other.
 
 Compiling, lookups, signals, moves and finding unreachable handlers always end, and never panic,
@@ -267,7 +286,8 @@ unless memory runs out.
   someone who chooses the names would have to try about 2^64 of them to find two with one hash.
 - Nothing is proved about time or memory, apart from the number of rows and links.
 
-These are also only tested: the wording of messages, that marks don't change the
-rows or links, and that nothing is reported once the reported handlers are all deleted. The tests
-also compare the package with a plain search on generated regions, follow generated runs, run it on
-a million regions, and limit its time and memory when there are many kinds, or many are left out.
+These are also only tested: the wording of messages, how kinds and links print, that what's printed
+is enough to answer every lookup, that marks don't change the rows or links, and that nothing is
+reported once the reported handlers are all deleted. The tests also compare the package with a plain
+search on generated regions, follow generated runs, run it on a million regions, and limit its time
+and memory when there are many kinds, or many are left out.

@@ -12,6 +12,24 @@ pub type Chain = Size?
 // A step, and the chain that goes on from it. That always starts earlier in the list.
 pub data Link<Action: Owned> { step: Step<Action>, next: Chain }
 
+Link<Action: Owned + Shown> is Shown {
+  fn text(self) -> Text {
+    step = match @step {
+      :clean_up(action) => "clean up: {action}"
+      :handle(handler) => {
+        var caught = "{handler.kind}"
+        for at, out in handler.leaves_out {
+          caught.add(if at == 0 { " but not {out}" } else { " or {out}" })
+        }
+
+        "on {caught}: {handler.action}"
+      }
+    }
+
+    if @next is some(next) { "{step} -> link {next}" } else { step }
+  }
+}
+
 // What happens to a signal: the cleanups run in order, and then the handler, if there is one.
 pub data Outcome<Action: Owned> { cleanups: List<Action>, handler: Action? }
 

@@ -9,6 +9,10 @@ pub type Kind { pub readonly id: Size, stamp: Stamp }
 
 Kind is Equal
 
+Kind is Shown {
+  fn text(self) -> Text { "kind {@id}" }
+}
+
 // The root of every hierarchy, whose name is "any". A handler for it catches every signal.
 pub const any_kind = Kind { id: 0, stamp: [0; 16] }
 
@@ -18,8 +22,7 @@ KindError is Shown {
   fn text(self) -> Text {
     match self {
       :duplicate_name(name) => "there is already a kind named \"{name}\""
-      :unknown_kind(kind) =>
-        "kind {kind.id} comes from another hierarchy, or was added after compiling"
+      :unknown_kind(kind) => "{kind} comes from another hierarchy, or was added after compiling"
     }
   }
 }
@@ -123,6 +126,26 @@ pub fn Kinds.name(self, kind: Kind) -> Str fails KindError {
 
   if not @has(kind) { fail :unknown_kind(kind) }
   @names[kind.id]
+}
+
+// Lists the kinds in the order of their numbers, so any_kind is first.
+pub fn Kinds.all(self) -> List<Kind> {
+  claim every id, kind in result { kind.id == id }
+  claim every kind: Kind { result.has(kind) == @has(kind) }
+
+  List.filled_by(@ancestry.size(), id => @ancestry.kind_at(id))
+}
+
+// Returns the kind that this one is directly below, or none for any_kind.
+pub fn Kinds.parent(self, kind: Kind) -> Kind? fails KindError {
+  claim succeeds == @has(kind)
+  claim if fails KindError(error) { error == :unknown_kind(kind) }
+  claim if succeeds {
+    result == @parent_of(kind) and (result is none) == (kind == any_kind)
+  }
+
+  if not @has(kind) { fail :unknown_kind(kind) }
+  if kind.id == 0 { none } else { @ancestry.kind_at(@ancestry.parent_id(kind.id)) }
 }
 
 // Whether a kind is the ancestor itself or lies below it, so that a handler for the ancestor would

@@ -1,5 +1,7 @@
 // Printing a whole table and its hierarchy, for a machine that runs it elsewhere.
-import handlers { Handler, Kind, Kinds, Outcome, Region, Row, Table, any_kind, compile, unreachable_handlers }
+import handlers {
+  Handler, Kind, Kinds, Outcome, Region, Row, Table, any_kind, compile, unreachable_handlers,
+}
 
 import ./model { Plan, build }
 
@@ -58,8 +60,8 @@ test "the rows and the links each print in one go" {
   flat = logging_table()
   expect "{flat.rows}" == "[Row \{ start: 0, end: 4, chain: 2 }]"
   expect "{flat.links}"
-    == `["clean up: close", "on kind 1: retry -> link 0", `
-      + `"on kind 0 but not kind 2 or kind 3: log -> link 1"]`
+    == "[clean up: close, on kind 1: retry -> link 0, "
+      + "on kind 0 but not kind 2 or kind 3: log -> link 1]"
 }
 
 test "a hierarchy lists its kinds by number, and gives their parents" {
