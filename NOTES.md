@@ -24,6 +24,8 @@ None.
 9. Where no handler leaves anything out, rows, links and answers are as if handlers had no such
    list.
 10. The rows, the links and what the hierarchy lists are enough to work out every lookup's answer.
+11. Compiling and the report never walk up the hierarchy a level at a time, so they're about as
+    quick in a deep one as in a flat one.
 
 ## Other rules
 - If regions have several faults, the refusal names one. Backward ranges and faults of handlers come

@@ -204,13 +204,14 @@ and compile them into one table.
 Compiling takes O(n log n) time plus a hash lookup for each handler and cleanup, which is about 0.7
 s for a million regions. A lookup is a binary search and a walk along one chain, or about 0.5 µs in
 that table when the first handler catches. Each handler on the way costs a walk up the hierarchy,
-and another for each kind that it leaves out. Checking the regions also walks from each kind that's
-left out up to its handler's own, which only matters in a hierarchy that's thousands deep.
+and another for each kind that it leaves out.
 
 Finding unreachable handlers took 0.2 to 0.3 s at that size. It checks and sorts the regions,
 numbers the kinds, and then passes sets of kinds from the inside out, with O(m log m) searches for m
 regions, handlers and kinds left out. Where 200,000 regions each leave out a different kind,
-compiling and finding them take about 0.5 s together.
+compiling and finding them take about 0.5 s together. That holds however deep the hierarchy is,
+since checking that a kind is below its handler's own takes O(log depth) steps, as `kinds.is_a`
+does.
 
 ## What's proved
 outward.stet and questions.stet define the outward search, and proved.stet states the laws that span
@@ -290,4 +291,4 @@ These are also only tested: the wording of messages, how kinds and links print, 
 is enough to answer every lookup, that marks don't change the rows or links, and that nothing is
 reported once the reported handlers are all deleted. The tests also compare the package with a plain
 search on generated regions, follow generated runs, run it on a million regions, and limit its time
-and memory when there are many kinds, or many are left out.
+and memory when there are many kinds, or many are left out, or the hierarchy is deep.

@@ -50,8 +50,19 @@ pub type Ancestry { entries: List<Entry> }
   // A parent is older than its children, so there are no cycles.
   claim every id in 1..@entries.size { @entries[id].parent < id }
 
-pub type Kinds { internal readonly ancestry: Ancestry, names: List<Text>, by_name: Map<Text, Kind> }
-  claim @names.size == @ancestry.entries.size
+// Leads from a kind to the one that's 2^rank - 1 levels above it, whose id is `to`. These are the
+// jump pointers of a skew-binary list, so a kind d levels up is O(log d) jumps and parents away.
+type Jump { to: Size, rank: Size }
+
+// The jumps are kept out of the ancestry, so that they don't make every table larger.
+pub type Kinds {
+  internal readonly ancestry: Ancestry,
+  jumps: List<Jump>,
+  names: List<Text>,
+  by_name: Map<Text, Kind>,
+}
+  claim @names.size == @ancestry.entries.size and @jumps.size == @names.size
+  claim every id, jump in @jumps { @ancestry.is_jump_of(id, jump) }
   claim every id in 1..@names.size {
     @ancestry.entries[id].stamp
       == stamp_of(@ancestry.entries[@ancestry.entries[id].parent].stamp, @names[id])
@@ -68,6 +79,7 @@ pub fn Kinds.new() -> Kinds {
 
   Kinds {
     ancestry: Ancestry { entries: [Entry { stamp: any_kind.stamp, parent: 0 }] },
+    jumps: [Jump { to: 0, rank: 0 }],
     names: ["any"],
     by_name: Map.of_pairs([("any", any_kind)]),
   }
@@ -105,10 +117,42 @@ pub fn Kinds.add(edit self, name: Str, parent: Kind = any_kind) -> Kind fails Ki
   if not @has(parent) { fail :unknown_kind(parent) }
   if @by_name.has(name) { fail :duplicate_name(name) }
   kind = Kind { id: @names.size, stamp: stamp_of(parent.stamp, name) }
+  jump = @jump_below(parent.id)
   @ancestry.entries.push(Entry { stamp: kind.stamp, parent: parent.id })
+  @jumps.push(jump)
   @names.push(name)
   @by_name[name] = kind
+  prove every id, known in @jumps { @ancestry.is_jump_of(id, known) } by {
+    growing_keeps_descent(
+      old @ancestry,
+      @ancestry,
+      @ancestry.kind_at(if id == kind.id { parent.id } else { id }),
+      @ancestry.kind_at(known.to),
+    )
+  }
+
   kind
+}
+
+// Returns the jump for a new child of this kind. Two jumps in a row that are equally long make one.
+fn Kinds.jump_below(self, parent: Size) -> Jump {
+  proved require parent < @jumps.size
+  claim result.to <= parent and result.rank <= parent + 1
+  claim @descends(@ancestry.kind_at(parent), @ancestry.kind_at(result.to))
+
+  first = @jumps[parent]
+  second = @jumps[first.to]
+  proof descent_is_transitive(
+    @ancestry,
+    @ancestry.kind_at(parent),
+    @ancestry.kind_at(first.to),
+    @ancestry.kind_at(second.to),
+  )
+  if first.rank == second.rank {
+    Jump { to: second.to, rank: first.rank + 1 }
+  } else {
+    Jump { to: parent, rank: 1 }
+  }
 }
 
 pub fn Kinds.has(self, kind: Kind) -> Bool { @ancestry.has(kind) }
@@ -153,7 +197,20 @@ pub fn Kinds.parent(self, kind: Kind) -> Kind? fails KindError {
 pub fn Kinds.is_a(self, kind: Kind, ancestor: Kind) -> Bool {
   claim result == @descends(kind, ancestor)
 
-  @ancestry.is_a(kind, ancestor)
+  if not @has(kind) { return false }
+  var at = kind.id
+  while at > ancestor.id {
+    invariant at < @jumps.size
+      and @descends(@ancestry.kind_at(at), ancestor) == @descends(kind, ancestor)
+    decreases at
+
+    // Ids fall on the way up, so a jump that lands at or after the ancestor's can't have passed it.
+    to = @jumps[at].to
+    proof ancestors_form_a_line(@ancestry, @ancestry.kind_at(at), @ancestry.kind_at(to), ancestor)
+    at = if to >= ancestor.id { to } else { @ancestry.parent_id(at) }
+  }
+
+  @ancestry.kind_at(at) == ancestor
 }
 
 // How many kinds there are. Their ids count up to this.
@@ -170,6 +227,7 @@ pub fn Ancestry.has(self, kind: Kind) -> Bool {
   kind.id < @entries.size and @entries[kind.id].stamp == kind.stamp
 }
 
+// The same as Kinds.is_a, for a table, which has no jumps.
 pub fn Ancestry.is_a(self, kind: Kind, ancestor: Kind) -> Bool {
   claim result == @descends(kind, ancestor)
 
@@ -214,10 +272,38 @@ pub spec fn Ancestry.descends(self, kind: Kind, ancestor: Kind) -> Bool {
   @parent_of(kind) is some(parent) and @descends(parent, ancestor)
 }
 
+// Whether a jump leads to a kind above the one with this id. Only the root's goes nowhere.
+spec fn Ancestry.is_jump_of(self, id: Int, jump: Jump) -> Bool {
+  0 <= id < @entries.size
+    and (jump.to < id or jump.to == 0)
+    and jump.rank <= id
+    and @descends(@kind_at(id), @kind_at(jump.to))
+}
+
 pub proof fn descent_is_transitive(kinds: Ancestry, low: Kind, middle: Kind, high: Kind) {
   claim if kinds.descends(low, middle) and kinds.descends(middle, high) {
     kinds.descends(low, high)
   }
+}
+
+// Of the kinds that are no younger than one of its ancestors, a kind is below just those that the
+// ancestor is.
+proof fn ancestors_form_a_line(kinds: Ancestry, low: Kind, middle: Kind, high: Kind) {
+  decreases low.id
+  claim if kinds.descends(low, middle) and high.id <= middle.id {
+    kinds.descends(low, high) == kinds.descends(middle, high)
+  }
+
+  if kinds.parent_of(low) is some(parent) { ancestors_form_a_line(kinds, parent, middle, high) }
+}
+
+proof fn growing_keeps_descent(before: Ancestry, after: Ancestry, low: Kind, high: Kind) {
+  require before.entries.size <= after.entries.size
+  require every id, entry in before.entries { after.entries[id] == entry }
+  decreases low.id
+  claim if before.descends(low, high) { after.descends(low, high) }
+
+  if before.parent_of(low) is some(parent) { growing_keeps_descent(before, after, parent, high) }
 }
 
 pub proof fn any_kind_catches_all(kinds: Ancestry, kind: Kind) {

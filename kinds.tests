@@ -70,3 +70,19 @@ test "find and name give back what add was given" (calls: List<(Pick, Pick)>) {
     for (known, kind) in added { expect kinds.name(kind) == known }
   }
 }
+
+// Most kinds go below one of the last few, so that the hierarchy gets deep enough for long jumps.
+test "is_a agrees with going from parent to parent, however deep it is" (picks: List<Pick>) {
+  var kinds = Kinds.new(), all: List<Kind> = [any_kind], lineages: List<Set<Int>> = [Set.of([0])]
+  for id in 1..70 {
+    parent = max(id - 1 - (picks.get(id % max(picks.size, 1)) else 0), 0)
+    all.push(kinds.add("kind {id}", all[parent]))
+    lineages.push(lineages[parent].union(Set.of([id])))
+  }
+
+  for kind in all {
+    for above in all {
+      expect kinds.is_a(kind, above) == lineages[kind.id].has(above.id)
+    }
+  }
+}
