@@ -26,6 +26,7 @@ None.
 10. The rows, the links and what the hierarchy lists are enough to work out every lookup's answer.
 11. Compiling and the report never walk up the hierarchy a level at a time, so they're about as
     quick in a deep one as in a flat one.
+12. A published release has every claim proved for every importer, with none excused.
 
 ## Other rules
 - If regions have several faults, the refusal names one. Backward ranges and faults of handlers come

@@ -276,6 +276,9 @@ code only copies, compares and hashes actions.
 Compiling, lookups, signals, moves and finding unreachable handlers always end, and never panic,
 unless memory runs out.
 
+`stet publish` proves the claims for any importer, so a program that trusts the release may assume
+them. slow/publish.sh checks that, and isn't run by `stet test`.
+
 ### Where the proofs stop
 - The rules about runs are proved of a loop in proved.stet that asks the table as the runner above
   does. The runner itself is only tested, on generated jobs that may fail anywhere.

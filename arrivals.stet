@@ -21,7 +21,7 @@ pub spec fn arrives<Action: Owned>(
   (any position: Int {
     covers(region, position) and not is_caught_inside(kinds, regions, index, position, kind)
   })
-    or any sender in 0..regions.size {
+    or any sender: Size {
       encloses(regions, index, sender)
         and can_send(kinds, regions, sender)
         and not is_caught_between(kinds, regions, sender, index, kind)

@@ -171,7 +171,8 @@ pub spec fn reaches_from<Action: Owned>(
     and not is_caught_between(kinds, regions, sender, id.region, kind)
 }
 
-// Whether a signal can end at this handler, from a position or from a region inside it.
+// Whether a signal can end at this handler, from a position or from a region inside it. A sender's
+// number is a Size, as in a Place, since a list in a proof can be longer than any real one.
 pub spec fn is_reachable<Action: Owned>(
   kinds: Kinds,
   regions: [Region<Action>],
@@ -182,7 +183,7 @@ pub spec fn is_reachable<Action: Owned>(
   (any position: Int {
     any kind: Kind { reaches(kinds, regions, position, kind, id) }
   })
-    or any sender in 0..regions.size {
+    or any sender: Size {
       encloses(regions, id.region, sender)
         and can_send(kinds, regions, sender)
         and any kind: Kind { reaches_from(kinds, regions, sender, kind, id) }

@@ -216,7 +216,7 @@ pub proof fn reachable_from_a_source(kinds: Kinds, regions: [Region<Int>], id: H
     }
   }
 
-  prove every sender in 0..regions.size {
+  prove every sender: Size {
     every kind: Kind {
       if reaches_from(kinds, regions, sender, kind, id)
           and has_cleanup(regions, sender)

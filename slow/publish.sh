@@ -1,6 +1,6 @@
 #!/bin/sh
 # Publishes the package to a scratch folder, and checks that its claims are all proved for every
-# importer, with none excused. It takes over a minute, so run it by hand after changing a proof.
+# importer, with none excused. It takes about a minute, so run it by hand after changing a proof.
 set -eu
 cd "$(dirname "$0")/.."
 scratch=$(mktemp -d)
