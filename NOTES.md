@@ -1,16 +1,19 @@
 # Notes
 
 ## Open questions about the spec
-None.
+- **Should the runner also clean up when the job's own code panics, or fails by Stet's `fail`?** We
+  take a step, a handler or a cleanup to fail by returning a kind. So anything else ends the run
+  with no more cleanups, as it always has, and the README says so above the runner.
 
 ## Rules that must always hold
 1. Every answer is the one that searching my original regions gives, for every place, kind and
    target. From a position, a signal gets the same actions as a lookup.
 2. The cleanup of each region that a signal or a move leaves is listed once, innermost first, and no
    other cleanup is listed.
-3. By the time the runner stops, each time a region was entered its cleanup has run exactly once,
-   innermost first, even when handlers and cleanups fail or a question is refused. After a refusal
-   it runs no step or handler, and it stops with that refusal, whichever cleanups then fail.
+3. By the end of any run that follows the answers, each time a region was entered its cleanup has
+   run exactly once, innermost first, even when handlers and cleanups fail. That holds for the
+   runner when a question is refused too. It then runs no step or handler, and stops with that
+   refusal, whichever cleanups fail.
 4. A handler only gets signals of its own kind, or of a kind below it, from inside its own region.
    It never gets one of a kind that it leaves out, or of a kind below that.
    A kind from another hierarchy is never taken for a different kind that has its number.

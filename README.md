@@ -145,7 +145,7 @@ fn run(flat: Table<Text>, job: Job) -> Kind? {
   var place = Place.position(0), next = job.step(0)
   loop {
     route = ask(flat, place, next) catch refusal {
-      // The open regions are still left. If a cleanup fails now, the rest run all the same.
+      // Leave every open region first. If a cleanup fails now, the rest still have to run.
       for cleanup in flat.move(place, :out) { _ = job.clean_up(cleanup.action) }
       fail refusal
     }
@@ -201,9 +201,9 @@ A table also keeps 24 bytes for each kind in its hierarchy, which compiling has 
 have thousands of kinds and thousands of functions, give each function its own range of positions,
 and compile them into one table.
 
-Compiling takes O(n log n) time plus a hash lookup for each handler and cleanup, which is about 0.7
-s for a million regions. A lookup is a binary search and a walk along one chain, or about 0.5 µs in
-that table when the first handler catches. Each handler on the way costs a walk up the hierarchy,
+Compiling takes O(n log n) time plus a hash lookup for each handler and cleanup, which is about
+0.7 s for a million regions. A lookup is a binary search and a walk along one chain, or about 0.5 µs
+in that table when the first handler catches. Each handler on the way costs a walk up the hierarchy,
 and another for each kind that it leaves out.
 
 Finding unreachable handlers took 0.2 to 0.3 s at that size. It checks and sorts the regions,

@@ -51,7 +51,7 @@ pub type Ancestry { entries: List<Entry> }
   claim every id in 1..@entries.size { @entries[id].parent < id }
 
 // Leads from a kind to the one that's 2^rank - 1 levels above it, whose id is `to`. These are the
-// jump pointers of a skew-binary list, so a kind d levels up is O(log d) jumps and parents away.
+// jump pointers of a skew-binary list, so any kind above another is O(log depth) steps from it.
 type Jump { to: Size, rank: Size }
 
 // The jumps are kept out of the ancestry, so that they don't make every table larger.

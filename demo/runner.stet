@@ -10,7 +10,7 @@ fn run(flat: Table<Text>, job: Job) -> Kind? {
   var place = Place.position(0), next = job.step(0)
   loop {
     route = ask(flat, place, next) catch refusal {
-      // The open regions are still left. If a cleanup fails now, the rest run all the same.
+      // Leave every open region first. If a cleanup fails now, the rest still have to run.
       for cleanup in flat.move(place, :out) { _ = job.clean_up(cleanup.action) }
       fail refusal
     }
