@@ -1,6 +1,6 @@
 import ./kinds { any_kind }
 
-fn region(handlers: [(Kind, Int)], cleanup: Int?) -> Region<Int> {
+fn with_steps(handlers: [(Kind, Int)], cleanup: Int?) -> Region<Int> {
   Region {
     start: 0,
     end: 1,
@@ -14,8 +14,8 @@ test "a chain tries a region's handlers in order, and cleans up before it goes o
   io = kinds.add("io")
   timeout = kinds.add("timeout", io)
   parse = kinds.add("parse")
-  outer = builder.add_region(region([(parse, 1)], 10), none)
-  inner = builder.add_region(region([(timeout, 2), (io, 3)], 20), outer)
+  outer = builder.add_region(with_steps([(parse, 1)], 10), none)
+  inner = builder.add_region(with_steps([(timeout, 2), (io, 3)], 20), outer)
   expect follow(kinds.ancestry, builder.links, inner, timeout)
     == Outcome { cleanups: [], handler: 2 }
   expect follow(kinds.ancestry, builder.links, inner, io) == Outcome { cleanups: [], handler: 3 }
@@ -27,21 +27,23 @@ test "a chain tries a region's handlers in order, and cleans up before it goes o
 
 test "a region with nothing to do keeps the chain around it" {
   var builder = Builder<Int>.new()
-  expect builder.add_region(region([], none), none) is none
-  outer = builder.add_region(region([], 10), none)
-  expect builder.add_region(region([], none), outer) == outer and builder.links.size == 1
+  expect builder.add_region(with_steps([], none), none) is none
+  outer = builder.add_region(with_steps([], 10), none)
+  expect builder.add_region(with_steps([], none), outer) == outer and builder.links.size == 1
 }
 
 test "chains share the steps that they end with" {
   var builder = Builder<Int>.new()
-  first = builder.add_region(region([(any_kind, 1)], 10), none)
-  expect builder.add_region(region([(any_kind, 1)], 10), none) == first and builder.links.size == 2
-  expect builder.add_region(region([(any_kind, 2)], 10), none) != first and builder.links.size == 3
+  first = builder.add_region(with_steps([(any_kind, 1)], 10), none)
+  expect builder.add_region(with_steps([(any_kind, 1)], 10), none) == first
+    and builder.links.size == 2
+  expect builder.add_region(with_steps([(any_kind, 2)], 10), none) != first
+    and builder.links.size == 3
 }
 
 test "nested regions with equal cleanups each keep theirs" {
   var builder = Builder<Int>.new()
-  outer = builder.add_region(region([], 10), none)
-  inner = builder.add_region(region([], 10), outer)
+  outer = builder.add_region(with_steps([], 10), none)
+  inner = builder.add_region(with_steps([], 10), outer)
   expect follow(Kinds.new().ancestry, builder.links, inner, any_kind).cleanups == [10, 10]
 }

@@ -1,34 +1,17 @@
 // Printing a whole table and its hierarchy, for a machine that runs it elsewhere.
 import handlers {
-  Handler, Kind, Kinds, Outcome, Region, Row, Table, any_kind, compile, unreachable_handlers,
+  Handler, Kinds, Outcome, Region, Row, Table, any_kind, compile, unreachable_handlers,
 }
 
+import ./helpers { auth, disk, kinds, network, on, region, stall, stranger, timeout }
 import ./model { Plan, build }
 
-fn hierarchy() -> Kinds {
-  var kinds = Kinds.new()
-  network = kinds.add("network")
-  _ = kinds.add("timeout", network)
-  _ = kinds.add("disk")
-  kinds
-}
-
-fn named(name: Str) -> Kind { hierarchy().find(name) else panic("it's in the hierarchy") }
-
 fn logging_table() -> Table<Text> {
-  log = Handler<Text> {
-    kind: any_kind,
-    leaves_out: [named("timeout"), named("disk")],
-    action: "log",
-  }
-
-  retry = Handler<Text> { kind: named("network"), action: "retry" }
-  compile(hierarchy(), [Region { start: 0, end: 4, handlers: [log, retry], cleanup: "close" }])
+  log = on(any_kind, "log", but: [timeout, disk])
+  compile(kinds, [region(0, 4, [log, on(network, "retry")], cleanup: "close")])
 }
 
-test "a kind prints as its number" {
-  expect "{any_kind}" == "kind 0" and "{named("disk")}" == "kind 3"
-}
+test "a kind prints as its number" { expect "{any_kind}" == "kind 0" and "{disk}" == "kind 3" }
 
 test "a link prints as its step, and the link that follows" {
   expect logging_table().links.map(link => "{link}") == [
@@ -39,9 +22,9 @@ test "a link prints as its step, and the link that follows" {
 }
 
 test "a link prints the kinds that it leaves out as they were given" {
-  leaves_out = ["disk", "timeout", "network", "disk"].map(name => named(name))
+  leaves_out = [disk, timeout, network, disk]
   handlers = [Handler<Int> { kind: any_kind, leaves_out, action: 7, may_fail: true }]
-  flat = compile(hierarchy(), [Region { start: 0, end: 1, handlers }])
+  flat = compile(kinds, [Region { start: 0, end: 1, handlers }])
   expect "{flat.links[0]}" == "on kind 0 but not kind 3 or kind 2 or kind 1 or kind 3: 7"
 }
 
@@ -50,10 +33,10 @@ type Ticket { number: Int }
 test "an action that can't be printed works for everything else" {
   ticket = Ticket { number: 7 }
   regions = [Region<Ticket> { start: 0, end: 1, cleanup: ticket }]
-  flat = compile(hierarchy(), regions)
+  flat = compile(kinds, regions)
   expect flat.links[0].step == :clean_up(ticket) and flat.lookup(0, any_kind).cleanups == [ticket]
   expect flat.signal(:position(0), any_kind).cleanups == flat.move(:position(0), :out)
-  expect unreachable_handlers(hierarchy(), regions).is_empty()
+  expect unreachable_handlers(kinds, regions).is_empty()
 }
 
 test "the rows and the links each print in one go" {
@@ -65,21 +48,19 @@ test "the rows and the links each print in one go" {
 }
 
 test "a hierarchy lists its kinds by number, and gives their parents" {
-  kinds = hierarchy()
-  expect kinds.all() == [any_kind, named("network"), named("timeout"), named("disk")]
-  expect kinds.all().map(kind => kinds.parent(kind)) == [none, any_kind, named("network"), any_kind]
+  expect kinds.all() == [any_kind, network, timeout, disk, auth, stall]
+  expect kinds.all().map(kind => kinds.parent(kind))
+    == [none, any_kind, network, any_kind, network, timeout]
   expect Kinds.new().all() == [any_kind]
 }
 
 test "another hierarchy's kind has no parent or name here, and no answer" {
-  var others = Kinds.new()
-  stranger = others.add("stranger")
-  (kinds, flat) = (hierarchy(), logging_table())
+  flat = logging_table()
   words = "kind 1 comes from another hierarchy, or was added after compiling"
-  expect kinds.parent(stranger) fails error and "{error}" == words
-  expect kinds.name(stranger) fails error and "{error}" == words
-  expect flat.lookup(0, stranger) fails error and "{error}" == words
-  expect flat.signal(:position(0), stranger) fails error and "{error}" == words
+  expect kinds.parent(stranger()) fails error and "{error}" == words
+  expect kinds.name(stranger()) fails error and "{error}" == words
+  expect flat.lookup(0, stranger()) fails error and "{error}" == words
+  expect flat.signal(:position(0), stranger()) fails error and "{error}" == words
 }
 
 // A machine that only has the rows, the links as they print, and each printed kind's parent.

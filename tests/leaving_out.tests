@@ -1,48 +1,10 @@
 // Handlers that leave out some kinds.
 import handlers {
-  Handler, HandlerId, Kind, Kinds, Link, Place, Reason, Refusal, Region, Row, Step, Table, any_kind,
+  Handler, HandlerId, Kind, Link, Place, Reason, Refusal, Region, Row, Step, Table, any_kind,
   compile, unreachable_handlers,
 }
 
-fn hierarchy() -> Kinds {
-  var built = Kinds.new()
-  for (name, parent) in [
-    ("network", "any"),
-    ("disk", "any"),
-    ("timeout", "network"),
-    ("auth", "network"),
-    ("stall", "timeout"),
-  ] {
-    above = built.find(parent) else panic("a parent comes first")
-    _ = built.add(name, above) catch _ { panic("the names differ") }
-  }
-
-  built
-}
-
-fn named(name: Str) -> Kind { kinds.find(name) else panic("it's in the hierarchy") }
-
-const kinds: Kinds = hierarchy()
-const network = named("network")
-const disk = named("disk")
-const timeout = named("timeout")
-const auth = named("auth")
-const stall = named("stall")
-
-fn stranger() -> Kind {
-  var others = Kinds.new()
-  others.add("stranger")
-}
-
-fn on(kind: Kind, leaves_out: [Kind], action: Str = "retry") -> Handler<Text> {
-  Handler { kind, leaves_out, action }
-}
-
-fn region(start: Int, end: Int, handlers: [Handler<Text>] = []) -> Region<Text> {
-  Region { start, end, handlers }
-}
-
-fn id(region: Size, handler: Size) -> HandlerId { HandlerId { region, handler } }
+import ./helpers { auth, disk, id, kinds, network, on, region, stall, stranger, timeout }
 
 fn expect_refusal(regions: [Region<Text>], expected: Refusal) {
   expect compile(kinds, regions) fails refusal and refusal == expected
@@ -50,29 +12,29 @@ fn expect_refusal(regions: [Region<Text>], expected: Refusal) {
 }
 
 test "a kind that's left out has to be strictly below the handler's own, even in an empty region" {
-  handler = on(network, [each(network, any_kind, disk)])
+  handler = on(network, but: [each(network, any_kind, disk)])
   expect_refusal([region(0, each(0, 4), [handler])], :left_out_not_below(id(0, 0)))
 }
 
 test "an unknown kind wins over one that isn't below, and the handler's own comes first" {
   leaves_out = each([disk, stranger()], [stranger(), disk])
-  expect_refusal([region(0, 4, [on(network, leaves_out)])], :left_out_unknown(id(0, 0)))
-  expect_refusal([region(0, 4, [on(stranger(), leaves_out)])], :unknown_kind(id(0, 0)))
+  expect_refusal([region(0, 4, [on(network, but: leaves_out)])], :left_out_unknown(id(0, 0)))
+  expect_refusal([region(0, 4, [on(stranger(), but: leaves_out)])], :unknown_kind(id(0, 0)))
 }
 
 test "a fault in what's left out takes the same turn as a handler's unknown kind" {
-  (not_below, unknown) = (on(timeout, [auth]), on(stranger(), []))
+  (not_below, unknown) = (on(timeout, but: [auth]), on(stranger()))
   expect_refusal(
     [region(0, 4), region(2, 6), region(7, 7, [not_below]), region(9, 8)],
     :left_out_not_below(id(2, 0)),
   )
   expect_refusal([region(9, 8, [not_below])], :backward(0))
-  expect_refusal([region(0, 4, [on(disk, []), not_below, unknown])], :left_out_not_below(id(0, 1)))
+  expect_refusal([region(0, 4, [on(disk), not_below, unknown])], :left_out_not_below(id(0, 1)))
   expect_refusal([region(0, 4, [unknown, not_below])], :unknown_kind(id(0, 0)))
 }
 
 test "neighbors that leave out the same kinds share a row and a link" {
-  retry = on(network, [timeout])
+  retry = on(network, but: [timeout])
   flat = compile(kinds, [region(0, 2, [retry]), region(2, 4, [retry])])
   expect flat.rows == [Row { start: 0, end: 4, chain: 0 }]
   expect flat.links == [Link { step: :handle(retry), next: none }]
@@ -80,10 +42,10 @@ test "neighbors that leave out the same kinds share a row and a link" {
 
 test "each link shows the kinds that it leaves out as they were given" {
   given = [
-    on(network, []),
-    on(network, [timeout]),
-    on(network, [timeout, stall, timeout]),
-    on(network, [stall, timeout, timeout]),
+    on(network),
+    on(network, but: [timeout]),
+    on(network, but: [timeout, stall, timeout]),
+    on(network, but: [stall, timeout, timeout]),
   ]
 
   flat = compile(kinds, List.filled_by(4, n => region(n, n + 1, [given[n]])))
@@ -105,8 +67,8 @@ fn actions(flat: Table<Text>, place: Place, kind: Kind) -> List<Text> {
 
 fn three_regions() -> Table<Text> {
   compile(kinds, [
-    Region { ..region(0, 10, [on(any_kind, [], "page")]), cleanup: "unlock" },
-    Region { ..region(2, 6, [on(network, [timeout])]), cleanup: "disconnect" },
+    region(0, 10, [on(any_kind, "page")], cleanup: "unlock"),
+    region(2, 6, [on(network, but: [timeout])], cleanup: "disconnect"),
     Region { ..region(3, 5), cleanup: "close", cleanup_may_fail: true },
   ])
 }
@@ -124,15 +86,15 @@ test "so it does from a cleanup" {
 }
 
 test "a kind that's left out goes on to the region's later handlers" {
-  both = [on(network, [timeout, auth]), on(any_kind, [stall], "log")]
-  flat = compile(kinds, [Region { ..region(0, 4, both), cleanup: "close" }])
+  both = [on(network, but: [timeout, auth]), on(any_kind, "log", but: [stall])]
+  flat = compile(kinds, [region(0, 4, both, cleanup: "close")])
   expect actions(flat, :position(1), network) == ["retry"]
   expect actions(flat, :position(1), each(timeout, auth, disk)) == ["log"]
   expect actions(flat, :position(1), stall) == ["close", "uncaught"]
 }
 
 test "a kind may be listed twice, or with one above it" {
-  flat = compile(kinds, [region(0, 4, [on(network, [timeout, stall, timeout])])])
+  flat = compile(kinds, [region(0, 4, [on(network, but: [timeout, stall, timeout])])])
   expect actions(flat, :position(0), each(network, auth)) == ["retry"]
   expect actions(flat, :position(0), each(any_kind, disk, timeout, stall)) == ["uncaught"]
 }
@@ -142,32 +104,33 @@ fn reports(regions: [Region<Text>]) -> List<(HandlerId, Reason)> {
 }
 
 test "a handler isn't reported if it only gets a kind that another leaves out" {
-  (most, rest) = (on(network, [stall]), on(each(network, timeout, stall), []))
+  (most, rest) = (on(network, but: [stall]), on(each(network, timeout, stall)))
   expect reports([region(0, 4, [most, rest])]).is_empty()
   expect reports([region(0, 4, [rest]), region(0, 4, [most])]).is_empty()
 }
 
 test "a handler is reported if it leaves out all that gets to it" {
-  (first, second) = (on(network, [stall]), on(network, [each(timeout, stall)]))
+  (first, second) = (on(network, but: [stall]), on(network, but: [each(timeout, stall)]))
   expect reports([region(0, 4, [first, second])]) == [(id(0, 1), :earlier_handler(0))]
   expect reports([region(0, 4, [second]), region(0, 4, [first])]) == [(id(0, 0), :inner_regions)]
 }
 
 test "when handlers hide one between them, the reason is about its own kind" {
-  (most, rest, all) = (on(network, [timeout]), on(timeout, []), on(network, []))
+  (most, rest, all) = (on(network, but: [timeout]), on(timeout), on(network))
   expect reports([region(0, 4, [most, rest, all])]) == [(id(0, 2), :earlier_handler(0))]
   expect reports([region(0, 4, [most, rest, rest])]) == [(id(0, 2), :earlier_handler(1))]
   expect reports([region(0, 4, [rest, all]), region(0, 4, [most])]) == [(id(0, 1), :inner_regions)]
 }
 
 test "a kind that's left out at only some positions still reaches a handler" {
-  outer = region(0, 4, [on(timeout, []), on(auth, []), on(network, [])])
-  (left, right) = (region(0, 2, [on(network, [stall])]), region(2, 4, [on(network, [auth])]))
+  outer = region(0, 4, [on(timeout), on(auth), on(network)])
+  (left, right) =
+    (region(0, 2, [on(network, but: [stall])]), region(2, 4, [on(network, but: [auth])]))
   expect reports([outer, left, right]) == [(id(0, 2), :inner_regions)]
 }
 
 test "a marked handler that only gets a kind that's left out still reaches those around it" {
-  failing = Handler { ..on(any_kind, []), may_fail: true }
-  outer = region(0, 4, [on(disk, [])])
-  expect reports([outer, region(0, 4, [on(any_kind, [stall]), failing])]).is_empty()
+  failing = Handler { ..on(any_kind), may_fail: true }
+  outer = region(0, 4, [on(disk)])
+  expect reports([outer, region(0, 4, [on(any_kind, but: [stall]), failing])]).is_empty()
 }

@@ -1,7 +1,7 @@
-// These tests see only what the package's users see.
-import handlers { Handler, Kind, Kinds, Outcome, Region, Row, Table, any_kind, compile }
+// Looking up a signal at a position.
+import handlers { Handler, Kinds, Outcome, Region, Row, Table, any_kind, compile }
 
-fn on(kind: Kind, action: Str) -> Handler<Text> { Handler { kind, action } }
+import ./helpers { on }
 
 fn outcome(take cleanups: List<Text>, take handler: Text?) -> Outcome<Text> {
   Outcome { cleanups, handler }

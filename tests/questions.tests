@@ -1,15 +1,9 @@
 // The signals and moves that a runner asks about.
-import handlers {
-  Call, Handler, HandlerId, Kind, Kinds, Place, Region, Route, RunError, Table, any_kind, compile,
-}
+import handlers { Call, Handler, Kinds, Place, Region, Route, RunError, Table, any_kind, compile }
 
-data Example { flat: Table<Text>, network: Kind, timeout: Kind, disk: Kind }
+import ./helpers { disk, id, kinds, network, on, stranger, timeout }
 
-fn example() -> Example {
-  var kinds = Kinds.new()
-  network = kinds.add("network")
-  timeout = kinds.add("timeout", network)
-  disk = kinds.add("disk")
+fn example() -> Table<Text> {
   regions: List<Region<Text>> = [
     Region { start: 0, end: 10, handlers: [on(network, "page")], cleanup: "unlock" },
     Region {
@@ -25,20 +19,13 @@ fn example() -> Example {
     Region { start: 7, end: 7, cleanup: "never" },
   ]
 
-  Example { flat: compile(kinds, regions), network, timeout, disk }
+  compile(kinds, regions)
 }
 
-fn on(kind: Kind, action: Str) -> Handler<Text> { Handler { kind, action } }
-
-fn in_handler(region: Size, handler: Size) -> Place { :handler(HandlerId { region, handler }) }
+fn in_handler(region: Size, handler: Size) -> Place { :handler(id(region, handler)) }
 
 fn route(take cleanups: List<Call<Text>>, take handler: Call<Text>?) -> Route<Text> {
   Route { cleanups, handler }
-}
-
-fn stranger() -> Kind {
-  var others = Kinds.new()
-  others.add("stranger")
 }
 
 const page = Call<Text> { action: "page", place: in_handler(0, 0) }
@@ -49,24 +36,24 @@ const disconnect = Call<Text> { action: "disconnect", place: :cleanup(1) }
 const close = Call<Text> { action: "close", place: :cleanup(2) }
 
 test "a signal names the place of each cleanup, and of its handler" {
-  Example { flat, timeout, disk, .. } = example()
+  flat = example()
   expect flat.signal(:position(4), timeout) == route([close], retry)
   expect flat.signal(:position(4), disk) == route([close, disconnect, unlock], none)
 }
 
 test "a signal from a handler skips that region's handlers, and leaves it" {
-  Example { flat, network, .. } = example()
+  flat = example()
   expect flat.signal(retry.place, network) == route([disconnect], page)
 }
 
 test "a signal from a cleanup starts in the region around it" {
-  Example { flat, network, disk, .. } = example()
+  flat = example()
   expect flat.signal(close.place, network) == route([], reroute)
   expect flat.signal(close.place, disk) == route([disconnect, unlock], none)
 }
 
 test "a move cleans up the regions that don't cover its target" {
-  flat = example().flat
+  flat = example()
   expect flat.move(:position(4), :position(each(3, 4))).is_empty()
   expect flat.move(:position(4), :position(5)) == [close]
   expect flat.move(:position(4), :position(each(6, 1))) == [close, disconnect]
@@ -76,7 +63,7 @@ test "a move cleans up the regions that don't cover its target" {
 }
 
 test "a handler's region is still open, and a cleanup's isn't" {
-  flat = example().flat
+  flat = example()
   expect flat.move(retry.place, :position(4)).is_empty()
   expect flat.move(retry.place, :position(6)) == [disconnect]
   expect flat.move(reroute.place, :out) == [disconnect, unlock]
@@ -84,7 +71,7 @@ test "a handler's region is still open, and a cleanup's isn't" {
 }
 
 test "a signal from an unmarked place is refused, even if its kind is unknown too" {
-  Example { flat, network, .. } = example()
+  flat = example()
   place = each(reroute.place, disconnect.place)
   expect flat.signal(place, each(network, stranger())) fails :unmarked(named) and named == place
 }
@@ -92,12 +79,12 @@ test "a signal from an unmarked place is refused, even if its kind is unknown to
 test "a signal of an unknown kind is refused" {
   place = each(retry.place, close.place, Place.position(4), Place.position(12))
   kind = stranger()
-  expect example().flat.signal(place, kind) fails :unknown_kind(named) and named == kind
+  expect example().signal(place, kind) fails :unknown_kind(named) and named == kind
 }
 
 test "a place that doesn't exist, or whose region is empty, is refused" {
   place = each(in_handler(1, 2), in_handler(4, 0), Place.cleanup(3), Place.cleanup(4))
-  Example { flat, network, .. } = example()
+  flat = example()
   expect flat.move(place, :out) fails :unknown_place(named) and named == place
   expect flat.signal(place, each(network, stranger())) fails :unknown_place(named)
     and named == place
@@ -116,8 +103,6 @@ test "a missing cleanup and an empty region's handler are refused, even if they'
 }
 
 test "regions that share a row and their links keep their own places" {
-  var kinds = Kinds.new()
-  network = kinds.add("network")
   flat = compile(kinds, [
     Region<Text> { start: 0, end: 2, handlers: [on(network, "retry")], cleanup: "close" },
     Region<Text> { start: 2, end: 4, handlers: [on(network, "retry")], cleanup: "close" },

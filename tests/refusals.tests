@@ -1,46 +1,37 @@
 // Which fault a refusal names, when the regions have several.
-import handlers {
-  Handler, HandlerId, Kind, Kinds, Refusal, Region, any_kind, compile, unreachable_handlers,
-}
+import handlers { Kinds, Refusal, Region, any_kind, compile, unreachable_handlers }
 
-fn stranger() -> Kind {
-  var others = Kinds.new()
-  others.add("stranger")
-}
+import ./helpers { catching, id, region, stranger }
 
-fn region(start: Int, end: Int, kinds: [Kind] = []) -> Region<Int> {
-  Region { start, end, handlers: kinds.map(kind => Handler { kind, action: 0 }) }
-}
+fn unknown(region: Size, handler: Size) -> Refusal { :unknown_kind(id(region, handler)) }
 
-fn unknown(region: Size, handler: Size) -> Refusal { :unknown_kind(HandlerId { region, handler }) }
-
-fn compile_refusal(regions: [Region<Int>]) -> Refusal? {
+fn compile_refusal(regions: [Region<Text>]) -> Refusal? {
   _ = compile(Kinds.new(), regions) catch refusal { return refusal }
   none
 }
 
-fn report_refusal(regions: [Region<Int>]) -> Refusal? {
+fn report_refusal(regions: [Region<Text>]) -> Refusal? {
   _ = unreachable_handlers(Kinds.new(), regions) catch refusal { return refusal }
   none
 }
 
-fn expect_refusal(regions: [Region<Int>], expected: Refusal?) {
+fn expect_refusal(regions: [Region<Text>], expected: Refusal?) {
   expect compile_refusal(regions) == expected and report_refusal(regions) == expected
 }
 
 test "a fault of one region is named before an overlap that's listed earlier" {
   expect_refusal([region(0, 5), region(4, 6), region(9, 8)], :backward(2))
-  expect_refusal([region(0, 5), region(4, 6), region(8, 9, [stranger()])], unknown(2, 0))
+  expect_refusal([region(0, 5), region(4, 6), catching(8, 9, [stranger()])], unknown(2, 0))
 }
 
 test "backward ranges and unknown kinds go by the order of the list" {
-  expect_refusal([region(9, 8), region(0, 1, [stranger()]), region(1, 0)], :backward(0))
-  expect_refusal([region(8, 9, [stranger()]), region(1, 0)], unknown(0, 0))
-  expect_refusal([region(0, 1, [any_kind, stranger(), stranger()])], unknown(0, 1))
+  expect_refusal([region(9, 8), catching(0, 1, [stranger()]), region(1, 0)], :backward(0))
+  expect_refusal([catching(8, 9, [stranger()]), region(1, 0)], unknown(0, 0))
+  expect_refusal([catching(0, 1, [any_kind, stranger(), stranger()])], unknown(0, 1))
 }
 
 test "a region's range is checked before its handlers" {
-  expect_refusal([region(1, 0, [stranger()])], :backward(0))
+  expect_refusal([catching(1, 0, [stranger()])], :backward(0))
 }
 
 test "the overlap that begins furthest left is named, wherever its first region starts" {
@@ -53,7 +44,7 @@ test "of overlaps that begin together, the outermost second and innermost first 
 }
 
 // Lists every fault, in the order that NOTES.md gives. Only any_kind is known.
-fn faults(regions: [Region<Int>]) -> List<Refusal> {
+fn faults(regions: [Region<Text>]) -> List<Refusal> {
   var found = List<Refusal>(), overlaps = List<(Size, Size)>()
   for a, first in regions {
     if first.end < first.start { found.push(:backward(a)) }
@@ -74,10 +65,10 @@ fn faults(regions: [Region<Int>]) -> List<Refusal> {
 }
 
 test "any four small regions are refused for the first of their faults" {
-  var choices: List<Region<Int>> = [
+  var choices: List<Region<Text>> = [
     region(1, 0),
-    region(0, 2, [any_kind, stranger()]),
-    region(2, 1, [stranger()]),
+    catching(0, 2, [any_kind, stranger()]),
+    catching(2, 1, [stranger()]),
   ]
   for start in 0..5 {
     for end in start..5 { choices.push(region(start, end)) }

@@ -1,21 +1,21 @@
 // What a table does with kinds that came from another hierarchy.
-import handlers { Handler, HandlerId, Kind, Kinds, Region, any_kind, compile, unreachable_handlers }
+import handlers { HandlerId, Kind, Kinds, Region, any_kind, compile, unreachable_handlers }
 
-fn catching(kind: Kind) -> List<Region<Text>> {
-  [Region { start: 0, end: 1, handlers: [Handler { kind, action: "retry" }] }]
-}
+import ./helpers { on, region }
+
+fn retrying(kind: Kind) -> List<Region<Text>> { [region(0, 1, [on(kind, "retry")])] }
 
 test "a signal from another hierarchy never gets the handler for the kind with its number" {
   var kinds = Kinds.new(), others = Kinds.new()
   network = kinds.add("network")
   parse = others.add("parse")
-  expect compile(kinds, catching(network)).lookup(0, parse) fails :unknown_kind(_)
+  expect compile(kinds, retrying(network)).lookup(0, parse) fails :unknown_kind(_)
 }
 
 test "a handler for a kind from another hierarchy is refused" {
   var kinds = Kinds.new(), others = Kinds.new()
   _ = kinds.add("network")
-  regions = catching(others.add("parse"))
+  regions = retrying(others.add("parse"))
   expect compile(kinds, regions) fails :unknown_kind(HandlerId { region: 0, handler: 0 })
   expect unreachable_handlers(kinds, regions) fails :unknown_kind(_)
 }
@@ -25,7 +25,7 @@ test "a kind with the same number and name is refused if a kind above it differs
   network = kinds.add("network")
   _ = kinds.add("timeout", kinds.add("read", network))
   timeout = others.add("timeout", others.add("read", others.add("parse")))
-  expect compile(kinds, catching(network)).lookup(0, timeout) fails :unknown_kind(_)
+  expect compile(kinds, retrying(network)).lookup(0, timeout) fails :unknown_kind(_)
 }
 
 // A search of a few seconds found these two names, whose 64-bit SipHash-1-3 is the same.
@@ -33,8 +33,8 @@ test "names that were chosen to collide are still different kinds" {
   var kinds = Kinds.new(), others = Kinds.new()
   ours = kinds.add("aeianlclngobkcka")
   theirs = others.add("kflabnndjmjkfelo")
-  expect compile(kinds, catching(ours)).lookup(0, theirs) fails :unknown_kind(_)
-  expect compile(kinds, catching(theirs)) fails :unknown_kind(_)
+  expect compile(kinds, retrying(ours)).lookup(0, theirs) fails :unknown_kind(_)
+  expect compile(kinds, retrying(theirs)) fails :unknown_kind(_)
 }
 
 test "copies of a hierarchy share just the kinds that they had before they parted" {
@@ -43,7 +43,7 @@ test "copies of a hierarchy share just the kinds that they had before they parte
   var others = copy kinds
   _ = kinds.add("timeout", network)
   parse = others.add("parse")
-  flat = compile(kinds, catching(network))
+  flat = compile(kinds, retrying(network))
   expect flat.lookup(0, others.find("network") else panic("it was copied")).handler == "retry"
   expect flat.lookup(0, parse) fails :unknown_kind(_)
 }
@@ -53,7 +53,7 @@ test "a hierarchy that's built again in the same way has the same kinds" {
   network = kinds.add("network")
   _ = kinds.add("timeout", network)
   timeout = again.add("timeout", again.add("network"))
-  expect compile(kinds, catching(network)).lookup(0, timeout).handler == "retry"
+  expect compile(kinds, retrying(network)).lookup(0, timeout).handler == "retry"
 }
 
 // Each kind of a small hierarchy, with the names that lead to it from the root.
@@ -91,7 +91,7 @@ test "two small hierarchies share a kind exactly when its number and its path ar
 test "the refusal of another hierarchy's kind 1 doesn't deny that ours has one" {
   var kinds = Kinds.new(), others = Kinds.new()
   network = kinds.add("network")
-  flat = compile(kinds, catching(network))
+  flat = compile(kinds, retrying(network))
   expect flat.lookup(0, others.add("stranger")) fails error
     and "{error}" == "kind 1 comes from another hierarchy, or was added after compiling"
 }
@@ -99,7 +99,7 @@ test "the refusal of another hierarchy's kind 1 doesn't deny that ours has one" 
 test "every call that refuses a kind gives its number, and both ways that it can be unknown" {
   var kinds = Kinds.new(), others = Kinds.new()
   network = kinds.add("network")
-  (flat, early) = (compile(kinds, catching(network)), copy kinds)
+  (flat, early) = (compile(kinds, retrying(network)), copy kinds)
   late = kinds.add("late")
   (parse, disk, cancel) = (others.add("parse"), others.add("disk"), others.add("cancel"))
 

@@ -1,11 +1,10 @@
-import handlers { Handler, Kind, Kinds, Reason, Region, any_kind, unreachable_handlers }
+// The report of the handlers that no signal can reach.
+import handlers { Handler, Kinds, Reason, Region, any_kind, unreachable_handlers }
 
-fn catching(start: Int, end: Int, kinds: [Kind]) -> Region<Int> {
-  Region { start, end, handlers: kinds.map(kind => Handler { kind, action: 0 }) }
-}
+import ./helpers { catching, on }
 
 // Each report's region, handler and reason.
-fn reports(kinds: Kinds, regions: [Region<Int>]) -> List<(Int, Int, Reason)> {
+fn reports(kinds: Kinds, regions: [Region<Text>]) -> List<(Int, Int, Reason)> {
   unreachable_handlers(kinds, regions)
     .map(report => (Int(report.id.region), Int(report.id.handler), report.reason))
 }
@@ -94,11 +93,11 @@ test "regions that partly overlap are refused" {
 fn reported_of_three(marked_handlers: [Int], marked_cleanups: [Int]) -> List<Int> {
   var kinds = Kinds.new()
   network = kinds.add("network")
-  regions = List.filled_by(3, n => Region<Int> {
+  regions = List.filled_by(3, n => Region<Text> {
     start: 0,
     end: 4,
-    handlers: [Handler { kind: network, action: n, may_fail: marked_handlers.has(n) }],
-    cleanup: n,
+    handlers: [Handler { kind: network, action: "{n}", may_fail: marked_handlers.has(n) }],
+    cleanup: "{n}",
     cleanup_may_fail: marked_cleanups.has(n),
   })
 
@@ -120,11 +119,17 @@ test "a marked cleanup reaches the handlers around its region, and not that regi
 }
 
 test "a mark counts for nothing on a missing cleanup, an empty region or a hidden handler" {
-  failing = Handler<Int> { kind: any_kind, action: 0, may_fail: true }
+  failing = Handler { ..on(any_kind), may_fail: true }
   var regions = [
     catching(0, 4, [any_kind]),
     catching(0, 4, [any_kind]),
-    Region<Int> { start: 2, end: 2, handlers: [failing], cleanup: 0, cleanup_may_fail: true },
+    Region<Text> {
+      start: 2,
+      end: 2,
+      handlers: [failing],
+      cleanup: "close",
+      cleanup_may_fail: true,
+    },
   ]
 
   regions[1].cleanup_may_fail = true
@@ -140,9 +145,9 @@ test "a failing cleanup only reaches the handlers that nothing hides on its way 
   regions = [
     catching(0, 4, [io, parse]),
     catching(0, 2, [io]),
-    Region<Int> { ..catching(0, 2, [any_kind]), cleanup: 0, cleanup_may_fail: true },
+    Region<Text> { ..catching(0, 2, [any_kind]), cleanup: "close", cleanup_may_fail: true },
     catching(2, 4, [any_kind]),
-    Region<Int> { start: 4, end: 6, cleanup: 0, cleanup_may_fail: true },
+    Region<Text> { start: 4, end: 6, cleanup: "close", cleanup_may_fail: true },
   ]
 
   expect reports(kinds, regions) == [(0, 0, :inner_regions)]
