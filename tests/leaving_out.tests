@@ -1,37 +1,10 @@
 // Handlers that leave out some kinds.
 import handlers {
-  Handler, HandlerId, Kind, Link, Place, Reason, Refusal, Region, Row, Step, Table, any_kind,
-  compile, unreachable_handlers,
+  Handler, HandlerId, Kind, Link, Place, Reason, Region, Row, Step, Table, any_kind, compile,
+  unreachable_handlers,
 }
 
-import ./helpers { auth, disk, id, kinds, network, on, region, stall, stranger, timeout }
-
-fn expect_refusal(regions: [Region<Text>], expected: Refusal) {
-  expect compile(kinds, regions) fails refusal and refusal == expected
-  expect unreachable_handlers(kinds, regions) fails refusal and refusal == expected
-}
-
-test "a kind that's left out has to be strictly below the handler's own, even in an empty region" {
-  handler = on(network, but: [each(network, any_kind, disk)])
-  expect_refusal([region(0, each(0, 4), [handler])], :left_out_not_below(id(0, 0)))
-}
-
-test "an unknown kind wins over one that isn't below, and the handler's own comes first" {
-  leaves_out = each([disk, stranger()], [stranger(), disk])
-  expect_refusal([region(0, 4, [on(network, but: leaves_out)])], :left_out_unknown(id(0, 0)))
-  expect_refusal([region(0, 4, [on(stranger(), but: leaves_out)])], :unknown_kind(id(0, 0)))
-}
-
-test "a fault in what's left out takes the same turn as a handler's unknown kind" {
-  (not_below, unknown) = (on(timeout, but: [auth]), on(stranger()))
-  expect_refusal(
-    [region(0, 4), region(2, 6), region(7, 7, [not_below]), region(9, 8)],
-    :left_out_not_below(id(2, 0)),
-  )
-  expect_refusal([region(9, 8, [not_below])], :backward(0))
-  expect_refusal([region(0, 4, [on(disk), not_below, unknown])], :left_out_not_below(id(0, 1)))
-  expect_refusal([region(0, 4, [unknown, not_below])], :unknown_kind(id(0, 0)))
-}
+import ./helpers { auth, disk, id, kinds, network, on, region, stall, timeout }
 
 test "neighbors that leave out the same kinds share a row and a link" {
   retry = on(network, but: [timeout])

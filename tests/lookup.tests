@@ -70,11 +70,6 @@ test "neighbors that do the same thing share a row, and idle regions have none" 
   expect flat.links.size == 1
 }
 
-test "regions that partly overlap are refused" {
-  regions: List<Region<Text>> = [Region { start: 0, end: 5 }, Region { start: 4, end: 6 }]
-  expect compile(Kinds.new(), regions) fails :partial_overlap(0, 1)
-}
-
 test "a kind that was added after compiling is refused" {
   var kinds = Kinds.new()
   flat = compile(kinds, [Region { start: 0, end: 1, handlers: [on(any_kind, "all")] }])

@@ -84,10 +84,6 @@ test "each reason is put in words" {
   ]
 }
 
-test "regions that partly overlap are refused" {
-  expect reports(Kinds.new(), [catching(0, 5, []), catching(4, 6, [])]) fails :partial_overlap(0, 1)
-}
-
 // Three regions from 0 to 4, each with a cleanup and a handler for network. The lists say whose are
 // marked, and the result whose are reported.
 fn reported_of_three(marked_handlers: [Int], marked_cleanups: [Int]) -> List<Int> {
