@@ -3,7 +3,7 @@ import handlers {
   Handler, Kinds, Outcome, Region, Row, Table, any_kind, compile, unreachable_handlers,
 }
 
-import ./helpers { auth, disk, kinds, network, on, region, stall, stranger, timeout }
+import ./helpers { auth, disk, kinds, network, on, region, stall, timeout }
 import ./model { Plan, build }
 
 fn logging_table() -> Table<Text> {
@@ -52,15 +52,6 @@ test "a hierarchy lists its kinds by number, and gives their parents" {
   expect kinds.all().map(kind => kinds.parent(kind))
     == [none, any_kind, network, any_kind, network, timeout]
   expect Kinds.new().all() == [any_kind]
-}
-
-test "another hierarchy's kind has no parent or name here, and no answer" {
-  flat = logging_table()
-  words = "kind 1 comes from another hierarchy, or was added after compiling"
-  expect kinds.parent(stranger()) fails error and "{error}" == words
-  expect kinds.name(stranger()) fails error and "{error}" == words
-  expect flat.lookup(0, stranger()) fails error and "{error}" == words
-  expect flat.signal(:position(0), stranger()) fails error and "{error}" == words
 }
 
 // A machine that only has the rows, the links as they print, and each printed kind's parent.

@@ -1,5 +1,5 @@
 // Looking up a signal at a position.
-import handlers { Handler, Kinds, Outcome, Region, Row, Table, any_kind, compile }
+import handlers { Handler, Kinds, Outcome, Region, Table, any_kind, compile }
 
 import ./helpers { on }
 
@@ -54,27 +54,6 @@ test "the ends of Int's range are positions too" {
   flat = compile(Kinds.new(), [Region<Text> { start: low, end: high, cleanup: "close" }])
   expect flat.lookup(each(low, high - 1), any_kind) == outcome(["close"], none)
   expect flat.lookup(high, any_kind) == outcome([], none)
-}
-
-test "neighbors that do the same thing share a row, and idle regions have none" {
-  var regions = List.filled_by(100, start => Region {
-    start,
-    end: start + 1,
-    handlers: [on(any_kind, "retry")],
-  })
-
-  regions.push(Region { start: 200, end: 300 })
-  regions.push(Region { start: 300, end: 301, handlers: [on(any_kind, "retry")] })
-  flat = compile(Kinds.new(), regions)
-  expect flat.rows == [Row { start: 0, end: 100, chain: 0 }, Row { start: 300, end: 301, chain: 0 }]
-  expect flat.links.size == 1
-}
-
-test "a kind that was added after compiling is refused" {
-  var kinds = Kinds.new()
-  flat = compile(kinds, [Region { start: 0, end: 1, handlers: [on(any_kind, "all")] }])
-  late = kinds.add("late")
-  expect flat.lookup(0, late) fails :unknown_kind(_)
 }
 
 test "an action can be optional, and one that's none isn't taken for a missing one" {

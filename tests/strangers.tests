@@ -1,4 +1,4 @@
-// What a table does with kinds that came from another hierarchy.
+// What a table does with kinds that came from another hierarchy, or were added after compiling.
 import handlers { HandlerId, Kind, Kinds, Region, any_kind, compile, unreachable_handlers }
 
 import ./helpers { on, region }
@@ -56,6 +56,13 @@ test "a hierarchy that's built again in the same way has the same kinds" {
   expect compile(kinds, retrying(network)).lookup(0, timeout).handler == "retry"
 }
 
+test "a kind that was added after compiling is refused" {
+  var kinds = Kinds.new()
+  flat = compile(kinds, retrying(any_kind))
+  late = kinds.add("late")
+  expect flat.lookup(0, late) fails :unknown_kind(_)
+}
+
 // Each kind of a small hierarchy, with the names that lead to it from the root.
 data Family { kinds: Kinds, paths: List<(Kind, List<Text>)> }
 
@@ -88,14 +95,6 @@ test "two small hierarchies share a kind exactly when its number and its path ar
   }
 }
 
-test "the refusal of another hierarchy's kind 1 doesn't deny that ours has one" {
-  var kinds = Kinds.new(), others = Kinds.new()
-  network = kinds.add("network")
-  flat = compile(kinds, retrying(network))
-  expect flat.lookup(0, others.add("stranger")) fails error
-    and "{error}" == "kind 1 comes from another hierarchy, or was added after compiling"
-}
-
 test "every call that refuses a kind gives its number, and both ways that it can be unknown" {
   var kinds = Kinds.new(), others = Kinds.new()
   network = kinds.add("network")
@@ -108,6 +107,7 @@ test "every call that refuses a kind gives its number, and both ways that it can
   expect flat.lookup(0, kind) fails error and "{error}" == words
   expect flat.signal(:position(0), kind) fails error and "{error}" == words
   expect early.name(kind) fails error and "{error}" == words
+  expect early.parent(kind) fails error and "{error}" == words
   if kind != late {
     expect kinds.add("child", kind) fails error and "{error}" == words
   }

@@ -1,49 +1,38 @@
 // The report of the handlers that no signal can reach.
 import handlers { Handler, Kinds, Reason, Region, any_kind, unreachable_handlers }
 
-import ./helpers { catching, on }
+import ./helpers { auth, catching, disk, kinds, network, on, region, stall, timeout }
 
 // Each report's region, handler and reason.
-fn reports(kinds: Kinds, regions: [Region<Text>]) -> List<(Int, Int, Reason)> {
-  unreachable_handlers(kinds, regions)
+fn reports(regions: [Region<Text>], known: Kinds = kinds) -> List<(Int, Int, Reason)> {
+  unreachable_handlers(known, regions)
     .map(report => (Int(report.id.region), Int(report.id.handler), report.reason))
 }
 
 test "a handler is hidden by an earlier one for the same kind or a wider one" {
-  var kinds = Kinds.new()
-  io = kinds.add("io")
-  timeout = kinds.add("timeout", io)
-  expect reports(kinds, [catching(0, 4, [io, timeout, any_kind, io])])
+  expect reports([catching(0, 4, [network, timeout, any_kind, network])])
     == [(0, 1, :earlier_handler(0)), (0, 3, :earlier_handler(0))]
 }
 
 test "of several earlier handlers that catch a kind, the first is named" {
-  var kinds = Kinds.new()
-  io = kinds.add("io")
-  timeout = kinds.add("timeout", io)
-  expect reports(kinds, [catching(0, 4, [io, io, any_kind, timeout, timeout])])
+  expect reports([catching(0, 4, [network, network, any_kind, timeout, timeout])])
     == [(0, 1, :earlier_handler(0)), (0, 3, :earlier_handler(0)), (0, 4, :earlier_handler(0))]
 }
 
 test "catching every subkind first doesn't hide a handler, as its own kind can be signaled" {
-  var kinds = Kinds.new()
-  io = kinds.add("io")
-  timeout = kinds.add("timeout", io)
-  expect reports(kinds, [catching(0, 4, [timeout, io]), catching(0, 4, [timeout])])
+  expect reports([catching(0, 4, [timeout, auth, network]), catching(0, 4, [timeout])])
     == [(0, 0, :inner_regions)]
 }
 
 test "inner regions at different depths hide a handler together" {
-  var kinds = Kinds.new()
-  io = kinds.add("io")
   regions = [
-    catching(0, 9, [io]),
+    catching(0, 9, [network]),
     catching(0, 3, [any_kind]),
-    catching(3, 9, []),
-    catching(3, 5, [io]),
-    catching(5, 9, [io]),
+    region(3, 9),
+    catching(3, 5, [network]),
+    catching(5, 9, [network]),
   ]
-  expect reports(kinds, regions) == [(0, 0, :inner_regions)]
+  expect reports(regions) == [(0, 0, :inner_regions)]
 }
 
 test "one position that inner regions miss is enough to reach a handler" {
@@ -53,22 +42,18 @@ test "one position that inner regions miss is enough to reach a handler" {
     catching(0, gap, [any_kind]),
     catching(gap + 1, 9, [any_kind]),
   ]
-  expect reports(Kinds.new(), regions).all(((region, _, _)) => region != 0)
+  expect reports(regions, Kinds.new()).all(((index, _, _)) => index != 0)
 }
 
 test "of several reasons, an empty region comes first, and then an earlier handler" {
   twice = [any_kind, any_kind]
-  expect reports(Kinds.new(), [
-    catching(0, 4, twice),
-    catching(0, 4, [any_kind]),
-    catching(2, 2, twice),
-  ])
-    == [
-      (0, 0, :inner_regions),
-      (0, 1, :earlier_handler(0)),
-      (2, 0, :empty_region),
-      (2, 1, :empty_region),
-    ]
+  regions = [catching(0, 4, twice), catching(0, 4, [any_kind]), catching(2, 2, twice)]
+  expect reports(regions, Kinds.new()) == [
+    (0, 0, :inner_regions),
+    (0, 1, :earlier_handler(0)),
+    (2, 0, :empty_region),
+    (2, 1, :empty_region),
+  ]
 }
 
 test "each reason is put in words" {
@@ -87,8 +72,6 @@ test "each reason is put in words" {
 // Three regions from 0 to 4, each with a cleanup and a handler for network. The lists say whose are
 // marked, and the result whose are reported.
 fn reported_of_three(marked_handlers: [Int], marked_cleanups: [Int]) -> List<Int> {
-  var kinds = Kinds.new()
-  network = kinds.add("network")
   regions = List.filled_by(3, n => Region<Text> {
     start: 0,
     end: 4,
@@ -97,7 +80,7 @@ fn reported_of_three(marked_handlers: [Int], marked_cleanups: [Int]) -> List<Int
     cleanup_may_fail: marked_cleanups.has(n),
   })
 
-  found = reports(kinds, regions)
+  found = reports(regions)
   expect found.all(((_, handler, reason)) => handler == 0 and reason == :inner_regions)
   found.map(report => report.0)
 }
@@ -130,21 +113,50 @@ test "a mark counts for nothing on a missing cleanup, an empty region or a hidde
 
   regions[1].cleanup_may_fail = true
   regions[1].handlers.push(failing)
-  expect reports(Kinds.new(), regions)
+  expect reports(regions, Kinds.new())
     == [(0, 0, :inner_regions), (1, 1, :earlier_handler(0)), (2, 0, :empty_region)]
 }
 
 test "a failing cleanup only reaches the handlers that nothing hides on its way out" {
-  var kinds = Kinds.new()
-  io = kinds.add("io")
-  parse = kinds.add("parse")
   regions = [
-    catching(0, 4, [io, parse]),
-    catching(0, 2, [io]),
+    catching(0, 4, [network, disk]),
+    catching(0, 2, [network]),
     Region<Text> { ..catching(0, 2, [any_kind]), cleanup: "close", cleanup_may_fail: true },
     catching(2, 4, [any_kind]),
     Region<Text> { start: 4, end: 6, cleanup: "close", cleanup_may_fail: true },
   ]
 
-  expect reports(kinds, regions) == [(0, 0, :inner_regions)]
+  expect reports(regions) == [(0, 0, :inner_regions)]
+}
+
+test "a handler isn't reported if it only gets a kind that another leaves out" {
+  (most, rest) = (on(network, but: [stall]), on(each(network, timeout, stall)))
+  expect reports([region(0, 4, [most, rest])]).is_empty()
+  expect reports([region(0, 4, [rest]), region(0, 4, [most])]).is_empty()
+}
+
+test "a handler is reported if it leaves out all that gets to it" {
+  (first, second) = (on(network, but: [stall]), on(network, but: [each(timeout, stall)]))
+  expect reports([region(0, 4, [first, second])]) == [(0, 1, :earlier_handler(0))]
+  expect reports([region(0, 4, [second]), region(0, 4, [first])]) == [(0, 0, :inner_regions)]
+}
+
+test "when handlers hide one between them, the reason is about its own kind" {
+  (most, rest, all) = (on(network, but: [timeout]), on(timeout), on(network))
+  expect reports([region(0, 4, [most, rest, all])]) == [(0, 2, :earlier_handler(0))]
+  expect reports([region(0, 4, [most, rest, rest])]) == [(0, 2, :earlier_handler(1))]
+  expect reports([region(0, 4, [rest, all]), region(0, 4, [most])]) == [(0, 1, :inner_regions)]
+}
+
+test "a kind that's left out at only some positions still reaches a handler" {
+  outer = region(0, 4, [on(timeout), on(auth), on(network)])
+  (left, right) =
+    (region(0, 2, [on(network, but: [stall])]), region(2, 4, [on(network, but: [auth])]))
+  expect reports([outer, left, right]) == [(0, 2, :inner_regions)]
+}
+
+test "a marked handler that only gets a kind that's left out still reaches those around it" {
+  failing = Handler { ..on(any_kind), may_fail: true }
+  outer = region(0, 4, [on(disk)])
+  expect reports([outer, region(0, 4, [on(any_kind, but: [stall]), failing])]).is_empty()
 }
