@@ -1,6 +1,7 @@
 import handlers { HandlerId, RunError }
 import system { FakeLog, FakeStdout }
 
+import ../tests/helpers { expect_each_cleanup_once }
 import ../tests/model { KindNumber, Plan, Position, World, around, build, may_fail, places }
 
 test "a cleanup's failure replaces the timeout, and each cleanup still runs once" {
@@ -132,24 +133,16 @@ test "however a run stops, each region that it entered is cleaned up once, inner
   var lines =
     transcript(handlers.compile(world.kinds, named_regions(world)), job_of(world, order, raised))
   ending = lines.pop() else panic("a transcript has an ending")
+  visited = lines.map(line => {
+    all_places.first_where(known => name(known) == line) else panic("each line is a place")
+  })
 
-  // The regions that were entered and whose cleanups haven't run, outermost first.
-  var owed = List<Size>(), refusal: RunError? = none
-  for line in lines {
-    place = all_places.first_where(known => name(known) == line) else panic("each line is a place")
+  expect_each_cleanup_once(world, visited)
+
+  // After the first refusal only cleanups run, and the run ends with it.
+  var refusal: RunError? = none
+  for place in visited {
     expect refusal is none or place is :cleanup(_)
-    match place {
-      :position(position) => {
-        open = around(world, position)
-          .reversed()
-          .filter(index => world.regions[index].cleanup is not none)
-        expect open.first_items(owed.size) == owed
-        owed = open
-      }
-      :cleanup(region) => { expect owed.pop() == region }
-      :handler(_) => {}
-    }
-
     if refusal is none and raised.get(place) is some(kind) {
       if not may_fail(world, place) {
         refusal = :unmarked(place)
@@ -159,7 +152,6 @@ test "however a run stops, each region that it entered is cleaned up once, inner
     }
   }
 
-  expect owed == []
   expect if refusal is some(first) { ending == "{first}" } else { ending is "done" | "uncaught" }
 }
 

@@ -1,5 +1,7 @@
+// Compares the package with the plain search in model.tests, on generated regions.
 import handlers { HandlerId, compile, unreachable_handlers }
 
+import ./helpers { without_reported }
 import ./model {
   Plan, build, may_fail, places, reached_handlers, search, search_move, search_signal, targets,
   why_hidden,
@@ -101,11 +103,7 @@ test "each report gives the first reason that applies" (plan: Plan) {
 
 test "deleting all the reported handlers changes no answer" (plan: Plan) {
   world = build(plan)
-  var trimmed = copy world.regions
-  for report in reverse unreachable_handlers(world.kinds, world.regions) {
-    _ = trimmed[report.id.region].handlers.remove(report.id.handler)
-  }
-
+  trimmed = without_reported(world).regions
   (before, after) = (compile(world.kinds, world.regions), compile(world.kinds, trimmed))
   for position in -1..=9 {
     for kind in world.all_kinds {

@@ -1,5 +1,7 @@
-// What the tests share for writing examples. Like them, it sees only what the package's users see.
-import handlers { Handler, HandlerId, Kind, Kinds, Region }
+// What the tests share. Like them, it sees only what the package's users see.
+import handlers { Handler, HandlerId, Kind, Kinds, Place, Region, unreachable_handlers }
+
+import ./model { World, around }
 
 // The hierarchy of most examples, with each kind's number:
 //
@@ -60,3 +62,36 @@ pub fn catching(start: Int, end: Int, caught: [Kind]) -> Region<Text> {
 }
 
 pub fn id(region: Size, handler: Size) -> HandlerId { HandlerId { region, handler } }
+
+// The same world, with every handler deleted that the package reports as unreachable.
+pub fn without_reported(world: World) -> World {
+  var trimmed = copy world
+  for report in reverse unreachable_handlers(world.kinds, world.regions) {
+    _ = trimmed.regions[report.id.region].handlers.remove(report.id.handler)
+  }
+
+  trimmed
+}
+
+// Checks a finished run, given the place of each step, handler and cleanup that it ran. Each time
+// that it entered a region, that one's cleanup has to run once, innermost first, and before any
+// step outside the region.
+pub fn expect_each_cleanup_once(world: World, visited: [Place]) {
+  // The regions that were entered and whose cleanups haven't run, outermost first.
+  var owed = List<Size>()
+  for place in visited {
+    match place {
+      :position(position) => {
+        open = around(world, position)
+          .reversed()
+          .filter(index => world.regions[index].cleanup is not none)
+        expect open.first_items(owed.size) == owed
+        owed = open
+      }
+      :cleanup(index) => { expect owed.pop() == index }
+      :handler(_) => {}
+    }
+  }
+
+  expect owed == []
+}

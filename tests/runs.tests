@@ -1,7 +1,8 @@
 // Whole runs, in which steps, handlers and cleanups fail.
-import handlers { Call, Kind, Place, Route, Target, compile, unreachable_handlers }
+import handlers { Call, Kind, Place, Route, Target, compile }
 
-import ./model { KindNumber, Plan, Position, World, around, build, may_fail }
+import ./helpers { expect_each_cleanup_once, without_reported }
+import ./model { KindNumber, Plan, Position, World, build, may_fail }
 
 // What a step, a handler or a cleanup does when it runs. It only fails if it may. Otherwise a step
 // or a handler jumps, and a cleanup just ends.
@@ -10,15 +11,18 @@ data Choice { failure: KindNumber?, jump: Position }
 type Next = go(Target) | raise(Kind)
 type Event = step(Int) | cleanup(Call<Int>) | handler(Call<Int>)
 
+fn Event.place(self) -> Place {
+  match self {
+    :step(position) => :position(position)
+    :cleanup(call) | :handler(call) => call.place
+  }
+}
+
 // A run so far. Each event uses one choice, and when there are none left, the run goes out.
 type Run { choices: List<Choice>, events: List<Event> = [], place: Place = :position(-1) }
 
 fn Run.perform(edit self, world: World, take event: Event) -> Next {
-  @place = match event {
-    :step(position) => :position(position)
-    :cleanup(call) | :handler(call) => call.place
-  }
-
+  @place = event.place()
   @events.push(event)
   choice = @choices.get(@events.size - 1) else return :go(:out)
   if choice.failure is some(kind) and may_fail(world, @place) {
@@ -63,32 +67,17 @@ test "each time a region is entered, its cleanup runs once, innermost first" (
   choices: List<Choice>,
 ) {
   world = build(plan)
-
-  // The regions that were entered and whose cleanups haven't run, outermost first.
-  var owed = List<Size>()
-  for event in events_of(world, start, choices) {
-    match event {
-      :step(position) => {
-        open = around(world, position)
-          .reversed()
-          .filter(index => world.regions[index].cleanup is not none)
-        expect open.first_items(owed.size) == owed
-        owed = open
-      }
-      :cleanup(call) => {
-        expect owed.pop() is some(index)
-          and call.place == :cleanup(index)
-          and world.regions[index].cleanup == call.action
-      }
-      :handler(_) => {}
+  events = events_of(world, start, choices)
+  expect_each_cleanup_once(world, events.map(event => event.place()))
+  for event in events {
+    if event is :cleanup(call) {
+      expect call.place is :cleanup(index) and world.regions[index].cleanup == call.action
     }
   }
-
-  expect owed.is_empty()
 }
 
 // Deleting a handler renumbers those after it, so this leaves their numbers out.
-fn actions(events: [Event]) -> List<Text> {
+fn described(events: [Event]) -> List<Text> {
   events.map(event => match event {
     :step(position) => "step {position}"
     :cleanup(call) => "cleanup {call.action}"
@@ -102,10 +91,7 @@ test "deleting all the reported handlers changes the actions of no run" (
   choices: List<Choice>,
 ) {
   world = build(plan)
-  var trimmed = copy world
-  for report in reverse unreachable_handlers(world.kinds, world.regions) {
-    _ = trimmed.regions[report.id.region].handlers.remove(report.id.handler)
-  }
-
-  expect actions(events_of(trimmed, start, choices)) == actions(events_of(world, start, choices))
+  trimmed = without_reported(world)
+  expect described(events_of(trimmed, start, choices))
+    == described(events_of(world, start, choices))
 }
