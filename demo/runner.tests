@@ -16,13 +16,29 @@ test "a cleanup's failure replaces the timeout, and each cleanup still runs once
 fn transcript(flat: Table<Text>, job: Job) -> List<Text> {
   var stdout = FakeStdout.new()
   ending: Text = with Console = edit stdout {
-    (if run(flat, job) is not none { "uncaught" } else { "done" }) catch refusal { "{refusal}" }
+    (run(flat, job).map(kind => "uncaught {kind}") else "done") catch refusal { "{refusal}" }
   }
 
   stdout.out.utf8_lossy().lines().map(line => copy line) + [ending]
 }
 
 fn Demo.kind(self, name: Str) -> Kind { @kinds.find(name) else panic("the demo has it") }
+
+test "a cleanup's failure replaces a return too" {
+  var demo = Demo.new()
+  demo.job.steps[2] = :go(:out)
+  expect transcript(handlers.compile(demo.kinds, demo.regions), demo.job)[3..]
+    == ["close", "skip", "disconnect", "step 3", "unlock", "done"]
+}
+
+test "when the last cleanup fails, it has still run once, and its signal is uncaught" {
+  var demo = Demo.new()
+  timeout = demo.kind("timeout")
+  demo.regions[0].cleanup_may_fail = true
+  demo.job.failing_cleanups["unlock"] = timeout
+  expect transcript(handlers.compile(demo.kinds, demo.regions), demo.job)[3..]
+    == ["close", "skip", "disconnect", "step 3", "unlock", "uncaught {timeout}"]
+}
 
 test "when an unmarked cleanup fails, those around it still run" {
   var demo = Demo.new()
@@ -152,7 +168,11 @@ test "however a run stops, each region that it entered is cleaned up once, inner
     }
   }
 
-  expect if refusal is some(first) { ending == "{first}" } else { ending is "done" | "uncaught" }
+  if refusal is some(first) {
+    expect ending == "{first}"
+  } else {
+    expect ending == "done" or world.all_kinds.any(kind => ending == "uncaught {kind}")
+  }
 }
 
 const readme: [u8] = embed "../README.md"

@@ -1,5 +1,5 @@
 // What the tests share. Like them, it sees only what the package's users see.
-import handlers { Handler, HandlerId, Kind, Kinds, Place, Region, unreachable_handlers }
+import handlers { Handler, HandlerId, Kind, Kinds, Place, Region, Table, unreachable_handlers }
 
 import ./model { World, around }
 
@@ -62,6 +62,18 @@ pub fn catching(start: Int, end: Int, caught: [Kind]) -> Region<Text> {
 }
 
 pub fn id(region: Size, handler: Size) -> HandlerId { HandlerId { region, handler } }
+
+// The cleanups that a signal gets, and then its handler or "uncaught". A lookup has to agree.
+pub fn actions(flat: Table<Text>, place: Place, kind: Kind) -> List<Text> {
+  route = flat.signal(place, kind)
+  cleanups = route.cleanups.map(call => call.action)
+  if place is :position(position) {
+    outcome = flat.lookup(position, kind)
+    expect outcome.cleanups == cleanups and outcome.handler == route.handler?.action
+  }
+
+  cleanups + [route.handler?.action else "uncaught"]
+}
 
 // The same world, with every handler deleted that the package reports as unreachable.
 pub fn without_reported(world: World) -> World {

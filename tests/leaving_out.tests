@@ -1,19 +1,7 @@
 // Where a signal goes when a handler leaves its kind out.
-import handlers { Kind, Place, Region, Table, any_kind, compile }
+import handlers { Kind, Kinds, Region, Table, any_kind, compile }
 
-import ./helpers { auth, disk, kinds, network, on, region, stall, timeout }
-
-// The cleanups that a signal gets, and then its handler or "uncaught". A lookup has to agree.
-fn actions(flat: Table<Text>, place: Place, kind: Kind) -> List<Text> {
-  route = flat.signal(place, kind)
-  cleanups = route.cleanups.map(call => call.action)
-  if place is :position(position) {
-    outcome = flat.lookup(position, kind)
-    expect outcome.cleanups == cleanups and outcome.handler == route.handler?.action
-  }
-
-  cleanups + [route.handler?.action else "uncaught"]
-}
+import ./helpers { actions, auth, disk, kinds, network, on, region, stall, timeout }
 
 fn three_regions() -> Table<Text> {
   compile(kinds, [
@@ -47,4 +35,13 @@ test "a kind may be listed twice, or with one above it" {
   flat = compile(kinds, [region(0, 4, [on(network, but: [timeout, stall, timeout])])])
   expect actions(flat, :position(0), each(network, auth)) == ["retry"]
   expect actions(flat, :position(0), each(any_kind, disk, timeout, stall)) == ["uncaught"]
+}
+
+test "a handler gets just the kinds between its own and one that it leaves out far below" {
+  var deep = Kinds.new(), line: List<Kind> = [any_kind]
+  for number in 1..=100 { line.push(deep.add("kind {number}", line[number - 1])) }
+
+  flat = compile(deep, [region(0, 4, [on(line[10], but: [line[60]])], cleanup: "close")])
+  expect actions(flat, :position(0), line[each(10, 59)]) == ["retry"]
+  expect actions(flat, :position(0), line[each(9, 60, 100)]) == ["close", "uncaught"]
 }

@@ -1,5 +1,5 @@
 // Which rows and links a table has.
-import handlers { Kinds, Link, Region, Row, Step, any_kind, compile }
+import handlers { Call, Kinds, Link, Region, Row, Step, any_kind, compile }
 
 import ./helpers { kinds, network, on, region, stall, timeout }
 
@@ -35,4 +35,25 @@ test "each link shows the kinds that it leaves out as they were given" {
   flat = compile(kinds, List.filled_by(4, n => region(n, n + 1, [given[n]])))
   expect flat.rows.map(row => flat.links[row.chain].step)
     == given.map(handler => Step<Text>.handle(handler))
+}
+
+test "an idle region and an empty one make no rows or links, and have nothing to clean up" {
+  flat = compile(kinds, [region(0, 4), region(2, 2, cleanup: "never")])
+  expect "{flat.rows}" == "[]" and "{flat.links}" == "[]"
+  expect flat.move(:position(1), :out).is_empty()
+}
+
+test "nested regions with equal cleanups have a link each, at negative positions too" {
+  flat = compile(kinds, [region(-6, -1, cleanup: "close"), region(-4, -2, cleanup: "close")])
+  expect flat.rows == [
+    Row { start: -6, end: -4, chain: 0 },
+    Row { start: -4, end: -2, chain: 1 },
+    Row { start: -2, end: -1, chain: 0 },
+  ]
+  expect "{flat.links}" == "[clean up: close, clean up: close -> link 0]"
+
+  outer = Call<Text> { action: "close", place: :cleanup(0) }
+  inner = Call<Text> { action: "close", place: :cleanup(1) }
+  expect flat.move(:position(-3), :position(-2)) == [inner]
+  expect flat.move(:position(-3), :out) == [inner, outer]
 }

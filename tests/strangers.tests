@@ -56,11 +56,28 @@ test "a hierarchy that's built again in the same way has the same kinds" {
   expect compile(kinds, retrying(network)).lookup(0, timeout).handler == "retry"
 }
 
-test "a kind that was added after compiling is refused" {
+test "a kind that was added after compiling is refused, until the regions are compiled again" {
   var kinds = Kinds.new()
-  flat = compile(kinds, retrying(any_kind))
-  late = kinds.add("late")
-  expect flat.lookup(0, late) fails :unknown_kind(_)
+  network = kinds.add("network")
+  regions = [region(0, 4, [on(each(network, any_kind), "retry")])]
+  early = compile(kinds, regions)
+  stall = kinds.add("stall", network)
+  expect early.lookup(1, stall) fails :unknown_kind(_)
+
+  again = compile(kinds, regions)
+  expect again.rows == early.rows and again.links == early.links
+  expect again.lookup(1, stall).handler == "retry"
+}
+
+test "the same names in another order are other kinds, and a parent is refused before a name" {
+  var kinds = Kinds.new(), others = Kinds.new()
+  (network, disk) = (kinds.add("network"), kinds.add("disk"))
+  (their_disk, their_network) = (others.add("disk"), others.add("network"))
+  expect not kinds.has(their_disk) and not kinds.has(their_network)
+  expect kinds.add("disk", their_network) fails error
+    and "{error}" == "kind 2 comes from another hierarchy, or was added after compiling"
+  expect kinds.all() == [any_kind, network, disk] and kinds.all().map(kind => kind.id) == [0, 1, 2]
+  expect kinds.add("timeout").id == 3
 }
 
 // Each kind of a small hierarchy, with the names that lead to it from the root.

@@ -1,7 +1,7 @@
 // The report of the handlers that no signal can reach.
-import handlers { Handler, Kinds, Reason, Region, any_kind, unreachable_handlers }
+import handlers { Handler, Kinds, Place, Reason, Region, any_kind, compile, unreachable_handlers }
 
-import ./helpers { auth, catching, disk, kinds, network, on, region, stall, timeout }
+import ./helpers { actions, auth, catching, disk, id, kinds, network, on, region, stall, timeout }
 
 // Each report's region, handler and reason.
 fn reports(regions: [Region<Text>], known: Kinds = kinds) -> List<(Int, Int, Reason)> {
@@ -159,4 +159,17 @@ test "a marked handler that only gets a kind that's left out still reaches those
   failing = Handler { ..on(any_kind), may_fail: true }
   outer = region(0, 4, [on(disk)])
   expect reports([outer, region(0, 4, [on(any_kind, but: [stall]), failing])]).is_empty()
+}
+
+test "the table still answers signals from a handler that's reported" {
+  retry = Handler { ..on(network, "retry"), may_fail: true }
+  regions = [
+    region(0, 4, [on(disk, "page")], cleanup: "unlock"),
+    region(0, 4, [on(any_kind, "log"), retry], cleanup: "close"),
+  ]
+  expect reports(regions) == [(0, 0, :inner_regions), (1, 1, :earlier_handler(0))]
+
+  (flat, in_retry) = (compile(kinds, regions), Place.handler(id(1, 1)))
+  expect actions(flat, in_retry, disk) == ["close", "page"]
+  expect actions(flat, in_retry, network) == ["close", "unlock", "uncaught"]
 }
