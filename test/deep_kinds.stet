@@ -1,11 +1,12 @@
 // Checks that compiling and finding unreachable handlers stay quick when handlers leave out kinds
 // that are far below their own, whatever the hierarchy's shape, and prints the times.
-import handlers { Handler, Kind, Kinds, Region, any_kind }
+import handlers { Kind, Kinds, Region, any_kind }
 import random
-import tasks
+
+import ./workloads { on, region, timed_within }
 
 const count = 200_000
-const limits = tasks.Limits { cpu: :total(2s) }
+const limit = 2s
 
 // A braid is several chains that grow by turns, and a vine branches at random as it grows.
 type Shape = flat | chain | comb | braid | vine
@@ -32,21 +33,17 @@ fn hierarchy(shape: Shape, edit rng: random.Rng) -> Kinds {
   kinds
 }
 
-fn step(start: Int, kind: Kind, leaves_out: [Kind], action: Int = 0) -> Region<Int> {
-  Region { start, end: start + 1, handlers: [Handler { kind, leaves_out, action }] }
-}
-
 fn arrange(layout: Layout, kinds: Kinds, edit rng: random.Rng) -> List<Region<Int>> {
   all = kinds.all()
   match layout {
-    :one_each => List.filled_by(count, n => step(n, any_kind, [all[n + 1]]))
-    :one_long_list => [step(0, any_kind, all[1..])]
+    :one_each => List.filled_by(count, n => region(n, n + 1, [on(any_kind, but: [all[n + 1]])]))
+    :one_long_list => [region(0, 1, [on(any_kind, but: all[1..])])]
     :random_pairs => {
       var lineage: List<Kind> = [all[count]]
       while kinds.parent(lineage[lineage.size - 1]) is some(parent) { lineage.push(parent) }
       List.filled_by(count, n => {
         own = 1 + rng.below(lineage.size - 1)
-        step(n, lineage[own], [lineage[rng.below(own)]], action: n)
+        region(n, n + 1, [on(lineage[own], action: n, but: [lineage[rng.below(own)]])])
       })
     }
   }
@@ -58,18 +55,15 @@ fn main() {
     kinds = hierarchy(shape, edit rng)
     for layout in Layout.all {
       regions = arrange(layout, kinds, edit rng)
-      began = Clock.monotonic()
-      flat = tasks.isolated(limits: limits, () => handlers.compile(kinds, regions))
-      compiled = Clock.monotonic()
-      hidden = tasks.isolated(limits: limits, () => handlers.unreachable_handlers(kinds, regions))
-      analyzed = Clock.monotonic()
+      (flat, compile_ms) = timed_within(limit, () => handlers.compile(kinds, regions))
+      (reports, report_ms) =
+        timed_within(limit, () => handlers.unreachable_handlers(kinds, regions))
 
       is_right =
-        flat.rows.size == regions.size and flat.links.size == regions.size and hidden.is_empty()
+        flat.rows.size == regions.size and flat.links.size == regions.size and reports.is_empty()
       if not is_right { fail WrongAnswer { shape, layout } }
       Console.print(
-        "{shape.name}, {layout.name}: compiled in {(compiled - began).ms()} ms, "
-          + "reported in {(analyzed - compiled).ms()} ms"
+        "{shape.name}, {layout.name}: compiled in {compile_ms} ms, reported in {report_ms} ms"
       )
     }
   }

@@ -1,15 +1,17 @@
 // Runs the package on a million regions in each of four shapes, checks answers that follow from the
 // shape, and prints the times.
-import handlers { Handler, Kinds, Region, any_kind }
+import handlers { Kinds, any_kind }
+
+import ./workloads { on, region, shuffled, timed }
 
 const count = (1 << 20) - 1
 
-// For each shape: how many handlers are hidden, a position, and how many regions are around that.
-table Shape  | hidden: Int | position: Int | depth: Int {
-  steps      | 1           | 1             | 2
-  binary     | count / 2   | 0             | 20
-  same_start | 0           | 0             | count
-  concentric | 0           | count         | count
+// For each shape: how many handlers are reported, a position, and how many regions are around that.
+table Shape  | reports: Int | position: Int | depth: Int {
+  steps      | 1            | 1             | 2
+  binary     | count / 2    | 0             | 20
+  same_start | 0            | 0             | count
+  concentric | 0            | count         | count
 }
 
 data WrongAnswer { shape: Shape }
@@ -33,23 +35,18 @@ fn run(shape: Shape) {
   var kinds = Kinds.new()
   io = kinds.add("io")
 
-  // Multiplying by a number that's coprime with the count shuffles the regions.
-  regions = List.filled_by(count, n => {
-    index = n * 7919 % count
+  regions = shuffled(count).map(index => {
     (start, end) = range(shape, index)
-    Region<Int> { start, end, handlers: [Handler { kind: io, action: index }], cleanup: index }
+    region(start, end, [on(io, action: index)], cleanup: index)
   })
 
-  began = Clock.monotonic()
-  flat = handlers.compile(kinds, regions)
-  compiled = Clock.monotonic()
-  hidden = handlers.unreachable_handlers(kinds, regions)
-  analyzed = Clock.monotonic()
-  caught = regions.count(region => flat.lookup(region.start, io).handler is not none)
-  looked_up = Clock.monotonic()
+  (flat, compile_ms) = timed(() => handlers.compile(kinds, regions))
+  (reports, report_ms) = timed(() => handlers.unreachable_handlers(kinds, regions))
+  (caught, lookup_ms) =
+    timed(() => regions.count(given => flat.lookup(given.start, io).handler is not none))
 
   cleanups = flat.lookup(shape.position, any_kind).cleanups
-  is_right = hidden.size == shape.hidden
+  is_right = reports.size == shape.reports
     and caught == count
     and cleanups.size == shape.depth
     and cleanups.reversed().is_sorted()
@@ -58,9 +55,9 @@ fn run(shape: Shape) {
   if not is_right { fail WrongAnswer { shape } }
 
   Console.print(
-    "{shape.name}: {flat.rows.size} rows in {(compiled - began).ms()} ms, "
-      + "{hidden.size} unreachable in {(analyzed - compiled).ms()} ms, "
-      + "{count} lookups in {(looked_up - analyzed).ms()} ms"
+    "{shape.name}: {flat.rows.size} rows in {compile_ms} ms, "
+      + "{reports.size} unreachable in {report_ms} ms, "
+      + "{count} lookups in {lookup_ms} ms"
   )
 }
 

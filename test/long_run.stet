@@ -1,15 +1,14 @@
 // Follows runs through a million nested regions, and prints the times. Each would take hours if an
 // answer cost time for the regions that stay open.
 import handlers { Handler, Kinds, Place, Region, any_kind }
-import tasks
+
+import ./workloads { on, region, timed_within }
 
 const count = 1_000_000
 
 data WrongAnswer { run: Run }
 
-fn concentric(index: Int) -> Region<Int> {
-  Region { start: index, end: 2 * count - index, cleanup: index }
-}
+fn concentric(index: Int) -> Region<Int> { region(index, 2 * count - index, cleanup: index) }
 
 fn counts_down(actions: [Int]) -> Bool { actions == List.filled_by(count, n => count - 1 - n) }
 
@@ -31,7 +30,7 @@ fn failure_by_failure() -> Bool {
     Kinds.new(),
     List.filled_by(count, index => Region {
       ..concentric(index),
-      handlers: [Handler { kind: any_kind, action: index, may_fail: true }],
+      handlers: [Handler { ..on(any_kind, action: index), may_fail: true }],
       cleanup_may_fail: true,
     }),
   )
@@ -49,11 +48,9 @@ fn failure_by_failure() -> Bool {
 // All the regions have one range, so each handler is only reached by the one inside it. The chain
 // breaks at the unmarked one in the middle.
 fn chain_of_marks() -> Bool {
-  regions = List.filled_by(count, index => Region<Int> {
-    start: 0,
-    end: 1,
-    handlers: [Handler { kind: any_kind, action: index, may_fail: index != count / 2 }],
-  })
+  regions = List.filled_by(count, index => region(0, 1, [
+    Handler { ..on(any_kind, action: index), may_fail: index != count / 2 },
+  ]))
 
   handlers.unreachable_handlers(Kinds.new(), regions).map(report => Int(report.id.region))
     == List.filled_by(count / 2, index => index)
@@ -71,9 +68,8 @@ fn Run.is_right(self) -> Bool {
 
 fn main() {
   for run in Run.all {
-    began = Clock.monotonic()
-    is_right = tasks.isolated(limits: tasks.Limits { cpu: :total(10s) }, () => run.is_right())
+    (is_right, ms) = timed_within(10s, () => run.is_right())
     if not is_right { fail WrongAnswer { run } }
-    Console.print("{run.name}: {(Clock.monotonic() - began).ms()} ms")
+    Console.print("{run.name}: {ms} ms")
   }
 }

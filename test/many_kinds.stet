@@ -1,7 +1,8 @@
 // Checks that finding unreachable handlers stays quick when they're for many different kinds,
 // however those kinds and their regions are arranged, and prints the times.
-import handlers { Handler, Kind, Kinds, Region, any_kind }
-import tasks
+import handlers { Kind, Kinds, Region, any_kind }
+
+import ./workloads { catching, timed_within }
 
 const step_count = 200_000
 
@@ -39,10 +40,6 @@ fn add_leaves(edit kinds: Kinds, error: Kind, hierarchy: Hierarchy) -> List<Kind
   }
 
   leaves
-}
-
-fn catching(start: Int, end: Int, kinds: [Kind]) -> Region<Int> {
-  Region { start, end, handlers: kinds.map(kind => Handler { kind, action: 0 }) }
 }
 
 // The steps catch every error, but by turns as two different kinds.
@@ -86,13 +83,10 @@ fn main() {
     leaves = add_leaves(edit kinds, error, hierarchy)
     for layout in Layout.all {
       (regions, expected) = arrange(layout, error, leaves)
-      began = Clock.monotonic()
-      hidden = tasks.isolated(limits: tasks.Limits { cpu: :total(10s) }, () => {
-        handlers.unreachable_handlers(kinds, regions).size
-      })
+      (reported, ms) = timed_within(10s, () => handlers.unreachable_handlers(kinds, regions).size)
 
-      if hidden != expected { fail WrongAnswer { hierarchy, layout } }
-      Console.print("{hierarchy.name}, {layout.name}: {(Clock.monotonic() - began).ms()} ms")
+      if reported != expected { fail WrongAnswer { hierarchy, layout } }
+      Console.print("{hierarchy.name}, {layout.name}: {ms} ms")
     }
   }
 }

@@ -1,7 +1,8 @@
 // Checks that compiling and finding unreachable handlers stay quick when handlers leave out many
 // different kinds, and prints the times. Trying each such kind on each handler would take hours.
-import handlers { Handler, Kind, Kinds, Region }
-import tasks
+import handlers { Kind, Kinds, Region }
+
+import ./workloads { on, region, shuffled, timed_within }
 
 const count = 200_000
 
@@ -15,47 +16,38 @@ type Layout =
 
 data WrongAnswer { layout: Layout }
 
-fn on(kind: Kind, leaves_out: [Kind] = []) -> Handler<Int> {
-  Handler { kind, leaves_out, action: 0 }
-}
-
-fn region(start: Int, end: Int, handlers: [Handler<Int>]) -> Region<Int> {
-  Region { start, end, handlers }
-}
-
 // Returns the regions, and how many of their handlers are unreachable. The kinds are all directly
 // below `error`, except in the deep chain, where each is below the one before it.
 fn arrange(layout: Layout, error: Kind, below: [Kind]) -> (List<Region<Int>>, Int) {
-  // Multiplying by a number that's coprime with the count shuffles the kinds.
-  shuffled = List.filled_by(count, n => below[n * 7919 % count])
-  steps = List.filled_by(count, n => region(n, n + 1, [on(error, [shuffled[n]])]))
+  mixed = shuffled(count).map(n => below[n])
+  steps = List.filled_by(count, n => region(n, n + 1, [on(error, but: [mixed[n]])]))
   match layout {
-    :one_long_list => ([region(0, 1, [on(error, shuffled), on(error, below), on(error)])], 1)
+    :one_long_list => ([region(0, 1, [on(error, but: mixed), on(error, but: below), on(error)])], 1)
     :peeled_in_one_region => {
-      peeling = shuffled.flat_map(kind => [on(kind), on(kind)])
-      ([region(0, 1, [on(error, below)] + peeling + [on(error)])], count + 1)
+      peeling = mixed.flat_map(kind => [on(kind), on(kind)])
+      ([region(0, 1, [on(error, but: below)] + peeling + [on(error)])], count + 1)
     }
     :peeled_by_nesting => {
-      peeling = shuffled.map(kind => region(0, count, [on(kind)]))
+      peeling = mixed.map(kind => region(0, count, [on(kind)]))
       ([region(0, count, [on(error)])] + peeling + steps, 1)
     }
 
     // The innermost of those around the steps lets one kind by, which only the outermost catches.
     :around_steps => {
-      around = List.filled_by(count, _ => region(0, count, [on(error, [below[0]])]))
+      around = List.filled_by(count, _ => region(0, count, [on(error, but: [below[0]])]))
       ([region(0, count, [on(error)])] + around + steps, count - 1)
     }
 
     // Each region holds one more step than the one inside it, and lets that step's kind out too.
     :staircase => {
-      stairs = List.filled_by(count, n => region(0, n + 1, []))
-      ([region(0, count, [on(error, below), on(error)])] + stairs + steps, 1)
+      stairs = List.filled_by(count, n => region(0, n + 1))
+      ([region(0, count, [on(error, but: below), on(error)])] + stairs + steps, 1)
     }
 
     // Each region lets out one kind fewer than the one inside it.
     :deep_chain => (
       List.filled_by(count - 1, n => region(0, count - n, [
-        on(below[count - 2 - n], [below[count - 1 - n]]),
+        on(below[count - 2 - n], but: [below[count - 1 - n]]),
       ])),
       0,
     )
@@ -72,13 +64,12 @@ fn main() {
     }
 
     (regions, expected) = arrange(layout, error, below)
-    began = Clock.monotonic()
-    hidden = tasks.isolated(limits: tasks.Limits { cpu: :total(10s) }, () => {
+    (reported, ms) = timed_within(10s, () => {
       _ = handlers.compile(kinds, regions)
       handlers.unreachable_handlers(kinds, regions).size
     })
 
-    if hidden != expected { fail WrongAnswer { layout } }
-    Console.print("{layout.name}: {(Clock.monotonic() - began).ms()} ms")
+    if reported != expected { fail WrongAnswer { layout } }
+    Console.print("{layout.name}: {ms} ms")
   }
 }

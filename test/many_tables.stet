@@ -1,7 +1,9 @@
 // Compiles a small table for each of many functions, as a virtual machine does, and checks that
 // they fit in memory together, whatever the shape of their hierarchy and the size of its names.
-import handlers { Handler, Kind, Kinds, Region, Table }
+import handlers { Kind, Kinds, Table }
 import tasks
+
+import ./workloads { on, region }
 
 const kind_count = 2000
 const table_count = 2000
@@ -24,8 +26,7 @@ fn compile_all(shape: Shape) -> Int {
   }
 
   for action in 0..table_count {
-    regions = [Region<Int> { start: 0, end: 9, handlers: [Handler { kind: error, action }] }]
-    tables.push(handlers.compile(kinds, regions))
+    tables.push(handlers.compile(kinds, [region(0, 9, [on(error, action)])]))
   }
 
   var right = 0
