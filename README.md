@@ -33,7 +33,7 @@ key. demo/main.stet is a longer program, which also prints its table.
 
 | Call | What it does |
 |-|-|
-| `Kinds.new()` | Starts a hierarchy. Its root is `any_kind`, named "any", whose handlers catch everything. |
+| `Kinds.new()` | Starts a hierarchy. Its root is `any_kind`, named "any", whose handlers catch every kind that they don't leave out. |
 | `kinds.add(name, parent)` | Adds a kind, by default below the root. It fails if the name is taken. |
 | `kinds.find(name)`, `kinds.name(kind)`, `kinds.has(kind)`, `kinds.is_a(kind, ancestor)` | Read the hierarchy. |
 | `kinds.all()`, `kinds.parent(kind)` | List the kinds in the order of their numbers, and give a kind's parent, or none for the root. Like `name`, `parent` fails for an unknown kind. |

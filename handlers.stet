@@ -17,7 +17,7 @@ pub type Kind = hierarchy.Kind
 pub type Kinds = hierarchy.Kinds
 pub type KindError = hierarchy.KindError
 
-// The root of every hierarchy. A handler for it catches every signal.
+// The root of every hierarchy. A handler for it catches every kind that it doesn't leave out.
 pub const any_kind: Kind = hierarchy.any_kind
 
 pub type Region<Action: Owned> = input.Region<Action>

@@ -1,6 +1,6 @@
 // Numbers the kinds so that each one and all those below it make one range.
 
-import ./kinds { Ancestry, Kind, any_kind_catches_all }
+import ./kinds { Ancestry, Kind, all_descend_from_any_kind }
 
 // The numbers from start up to, but not including, end.
 pub data Range { start: Size, end: Size }
@@ -188,7 +188,7 @@ proof fn ranges_follow_descent(kinds: Ancestry, ranges: [Range], low: Kind, high
       descendants_are_inside(kinds, ranges, low, child_toward(kinds, parent, low))
     }
   } else {
-    any_kind_catches_all(kinds, low)
+    all_descend_from_any_kind(kinds, low)
   }
 }
 

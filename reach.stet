@@ -4,7 +4,7 @@
 import ./arrivals {
   arrivals_come_from_children, arrives, escapes_a_child, has_own_position, reachable_by_an_arrival,
 }
-import ./kinds { Kind, Kinds, any_kind, any_kind_catches_all }
+import ./kinds { Kind, Kinds, any_kind, all_descend_from_any_kind }
 import ./nesting { Nesting, are_spans_of, nest }
 import ./numbering { Numbering, Range, is_in_any }
 import ./outward {
@@ -178,7 +178,7 @@ fn find_hidden<Action: Owned>(
         signals.has(numbering.number_of(kind)) == arrives(kinds, regions, span.region, kind)
       }
     } by {
-      any_kind_catches_all(kinds.ancestry, kind)
+      all_descend_from_any_kind(kinds.ancestry, kind)
       arrivals_come_from_children(kinds, regions, nesting, at, kind)
     }
 
