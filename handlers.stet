@@ -5,12 +5,13 @@ pub module
 
 import ./chains
 import ./kinds as hierarchy
-import ./nesting { Piece, are_sorted, lineage_is_the_way_out, nest, span_at, steps_in }
+import ./nesting { Piece, lineage_is_the_way_out, nest, span_at, steps_in }
 import ./outward { around, is_acceptable, is_handler_of, is_reachable }
 import ./places
 import ./questions { are_cleanups_of, is_place_of, is_route_of, left_by_move, signal_error }
 import ./reach
 import ./regions as input
+import ./stretches { Stretch, find_stretch }
 import ./tree { Tree }
 
 pub type Kind = hierarchy.Kind
@@ -41,6 +42,10 @@ pub type Reason = reach.Reason
 // A signal at a position from start up to, but not including, end follows the chain that begins at
 // links[chain].
 pub data Row { start: Int, end: Int, chain: Size }
+
+Row is Stretch {
+  fn bounds(self) -> (Int, Int) { (@start, @end) }
+}
 
 // The rows are sorted and disjoint. A position with no handler or cleanup around it has no row.
 pub type Table<Action: Owned> {
@@ -111,7 +116,8 @@ pub fn compile<Action: Owned + Key + Copy>(kinds: Kinds, regions: [Region<Action
 
 // Leaves out the pieces that have nothing to do, and joins neighbors that have the same chain.
 fn rows_of(pieces: [Piece], span_chains: [chains.Chain]) -> List<Row> {
-  proved require are_sorted(pieces) and every piece in pieces { piece.span < span_chains.size }
+  proved require stretches.are_sorted_and_disjoint(pieces)
+    and every piece in pieces { piece.span < span_chains.size }
   claim are_sorted_and_disjoint(result) and every row in result { span_chains.has(row.chain) }
   claim result.size <= pieces.size and are_joined(result)
   claim every position: Int {
@@ -158,8 +164,7 @@ fn chain_at(rows: [Row], position: Int) -> chains.Chain {
     any row in rows { row.chain == chain }
   }
 
-  row = try rows.get(rows.partition_point(row => row.end <= position))
-  if row.start <= position { row.chain } else { none }
+  rows[try find_stretch(rows, position)].chain
 }
 
 // Says what happens to a signal of this kind from this place. One from a handler skips all the
@@ -224,11 +229,7 @@ pub fn unreachable_handlers<Action: Owned>(
 
 // The claims above are written in terms of these definitions, which are never compiled.
 
-pub spec fn are_sorted_and_disjoint(rows: [Row]) -> Bool {
-  (every row in rows { row.start < row.end }) and every j in 0..rows.size {
-    every i in 0..j { rows[i].end <= rows[j].start }
-  }
-}
+pub spec fn are_sorted_and_disjoint(rows: [Row]) -> Bool { stretches.are_sorted_and_disjoint(rows) }
 
 // No two rows that touch could be one row.
 pub spec fn are_joined(rows: [Row]) -> Bool {

@@ -3,6 +3,7 @@
 import ./kinds { Kinds }
 import ./outward { around, encloses, is_acceptable, is_nearer }
 import ./regions { Refusal, Region, check_each }
+import ./stretches { Stretch, are_sorted_and_disjoint }
 
 // The range of a region that isn't empty, and that region's position in the user's list.
 pub data Span { start: Int, end: Int, region: Size }
@@ -120,9 +121,13 @@ fn still_open(spans: [Span], parents: [Size?], from: Size?, position: Int) -> Si
 // A stretch of positions that all have the same innermost span.
 pub data Piece { start: Int, end: Int, span: Size }
 
+pub Piece is Stretch {
+  fn bounds(self) -> (Int, Int) { (@start, @end) }
+}
+
 // Cuts the covered positions into sorted, disjoint pieces.
 pub fn Nesting.pieces(self) -> List<Piece> {
-  claim are_sorted(result) and every piece in result { piece.span < @spans.size }
+  claim are_sorted_and_disjoint(result) and every piece in result { piece.span < @spans.size }
   claim result.size <= 2 * @spans.size
   claim every position: Int { span_at(result, position) == innermost_at(@spans, position) }
 
@@ -243,12 +248,6 @@ pub spec fn innermost_at(spans: [Span], position: Int) -> Int? {
   spans.find_last_where(span => span.start <= position < span.end)
 }
 
-pub spec fn are_sorted(pieces: [Piece]) -> Bool {
-  (every piece in pieces { piece.start < piece.end }) and every j in 0..pieces.size {
-    every i in 0..j { pieces[i].end <= pieces[j].start }
-  }
-}
-
 pub spec fn span_at(pieces: [Piece], position: Int) -> Int? {
   last = try pieces.last()
   if last.start <= position < last.end {
@@ -259,7 +258,7 @@ pub spec fn span_at(pieces: [Piece], position: Int) -> Int? {
 }
 
 spec fn are_cut_up_to(spans: [Span], pieces: [Piece], limit: Int) -> Bool {
-  are_sorted(pieces)
+  are_sorted_and_disjoint(pieces)
     and (every piece in pieces { piece.end <= limit and piece.span < spans.size })
     and every position: Int {
       span_at(pieces, position)

@@ -3,7 +3,7 @@
 
 import ./kinds { Ancestry, Kind }
 import ./nesting {
-  Nesting, Piece, are_sorted, are_spans_of, innermost_at, lineage_has_the_regions_around,
+  Nesting, Piece, are_spans_of, innermost_at, lineage_has_the_regions_around,
   lineage_is_the_way_out, span_at, up_to,
 }
 import ./outward { is_nearer }
@@ -13,6 +13,7 @@ import ./questions {
   open_at, signal_error,
 }
 import ./regions { HandlerId, Region, is_caught_by }
+import ./stretches { are_sorted_and_disjoint, find_stretch }
 
 // The user's regions, and how they nest. An empty region has no span.
 pub type Tree<Action: Owned> {
@@ -189,16 +190,15 @@ fn Tree.may_fail(self, place: Place) -> Bool {
 fn Tree.span_of(self, region: Size) -> Size? { try @region_spans.get(region) }
 
 fn piece_span(pieces: [Piece], position: Int) -> Size? {
-  proved require are_sorted(pieces)
+  proved require are_sorted_and_disjoint(pieces)
   claim result == span_at(pieces, position)
 
-  piece = try pieces.get(pieces.partition_point(piece => piece.end <= position))
-  if piece.start <= position { piece.span } else { none }
+  pieces[try find_stretch(pieces, position)].span
 }
 
 // The pieces say which span is innermost at each position.
 spec fn are_pieces_of(pieces: [Piece], nesting: Nesting) -> Bool {
-  are_sorted(pieces) and every position: Int {
+  are_sorted_and_disjoint(pieces) and every position: Int {
     span_at(pieces, position) == innermost_at(nesting.spans, position)
   }
 }
