@@ -1,17 +1,18 @@
 // Flattens nested regions, with their handlers and cleanups, into a table that says who catches a
-// signal at any position, and which cleanups run first.
+// signal at any position, and which cleanups run first. This file has the calls that users make.
 
 pub module
 
+part rows
+
 import ./chains
 import ./kinds as hierarchy
-import ./nesting { Piece, lineage_is_the_way_out, nest, span_at, steps_in }
+import ./nesting { nest }
 import ./outward { around, is_acceptable, is_handler_of, is_reachable }
 import ./places
 import ./questions { are_cleanups_of, is_place_of, is_route_of, left_by_move, signal_error }
 import ./reach
 import ./regions as input
-import ./stretches { Stretch, find_stretch }
 import ./tree { Tree }
 
 pub type Kind = hierarchy.Kind
@@ -38,14 +39,6 @@ pub type RunError = places.RunError
 
 pub type Unreachable = reach.Unreachable
 pub type Reason = reach.Reason
-
-// A signal at a position from start up to, but not including, end follows the chain that begins at
-// links[chain].
-pub data Row { start: Int, end: Int, chain: Size }
-
-Row is Stretch {
-  fn bounds(self) -> (Int, Int) { (@start, @end) }
-}
 
 // The rows are sorted and disjoint. A position with no handler or cleanup around it has no row.
 pub type Table<Action: Owned> {
@@ -78,66 +71,9 @@ pub fn compile<Action: Owned + Key + Copy>(kinds: Kinds, regions: [Region<Action
   claim if succeeds { result.rows.size <= 2 * regions.size }
 
   nesting = nest(kinds, regions)
-  var builder = chains.Builder<Action>.new(), span_chains = List<chains.Chain>()
-  for index, span in nesting.spans {
-    invariant span_chains.size == index
-      and every chain in span_chains { chains.is_chain_of(builder.links, chain) }
-    invariant builder.links.size <= steps_in(nesting.spans[..index], regions)
-    invariant every done in 0..index {
-      identical(
-        chains.steps_from(builder.links, span_chains[done]),
-        chains.steps_along(regions, nesting.lineage(done)),
-      )
-    }
-
-    nesting.prefetch(regions, index, direction: 1)
-    outer = if nesting.parents[index] is some(parent) { span_chains[parent] } else { none }
-    span_chains.push(builder.add_region(regions[span.region], outer))
-  }
-
   pieces = nesting.pieces()
-  rows = rows_of(pieces, span_chains)
-  prove every position: Int {
-    identical(
-      chains.steps_from(builder.links, row_chain(rows, position)),
-      chains.steps_along(regions, around(regions, regions.size, position)),
-    )
-  } by {
-    lineage_is_the_way_out(nesting, regions, position)
-  }
-
-  Table {
-    kinds: kinds.ancestry,
-    rows,
-    links: builder.links,
-    tree: Tree.new(regions, nesting, pieces),
-  }
-}
-
-// Leaves out the pieces that have nothing to do, and joins neighbors that have the same chain.
-fn rows_of(pieces: [Piece], span_chains: [chains.Chain]) -> List<Row> {
-  proved require stretches.are_sorted_and_disjoint(pieces)
-    and every piece in pieces { piece.span < span_chains.size }
-  claim are_sorted_and_disjoint(result) and every row in result { span_chains.has(row.chain) }
-  claim result.size <= pieces.size and are_joined(result)
-  claim every position: Int {
-    row_chain(result, position) == piece_chain(pieces, span_chains, position)
-  }
-
-  var rows = List<Row>()
-  for index, piece in pieces {
-    // The rows so far end before this piece starts, so they stay sorted.
-    invariant every row in rows { index > 0 and row.end <= pieces[index - 1].end }
-
-    chain = span_chains[piece.span] else continue
-    if rows.last() is some(last) and last.end == piece.start and last.chain == chain {
-      rows[rows.size - 1].end = piece.end
-    } else {
-      rows.push(Row { start: piece.start, end: piece.end, chain })
-    }
-  }
-
-  rows
+  Layout { rows, links } = lay_out(regions, nesting, pieces)
+  Table { kinds: kinds.ancestry, rows, links, tree: Tree.new(regions, nesting, pieces) }
 }
 
 // Says what happens to a signal of this kind at this position. It fails for a kind that wasn't in
@@ -155,16 +91,6 @@ pub fn Table.lookup<Action: Owned + Copy>(self, position: Int, kind: Kind) -> Ou
 
   if not @kinds.has(kind) { fail :unknown_kind(kind) }
   chains.follow(@kinds, @links, chain_at(@rows, position), kind)
-}
-
-fn chain_at(rows: [Row], position: Int) -> chains.Chain {
-  proved require are_sorted_and_disjoint(rows)
-  claim result == row_chain(rows, position)
-  claim if result is some(chain) {
-    any row in rows { row.chain == chain }
-  }
-
-  rows[try find_stretch(rows, position)].chain
 }
 
 // Says what happens to a signal of this kind from this place. One from a handler skips all the
@@ -229,15 +155,6 @@ pub fn unreachable_handlers<Action: Owned>(
 
 // The claims above are written in terms of these definitions, which are never compiled.
 
-pub spec fn are_sorted_and_disjoint(rows: [Row]) -> Bool { stretches.are_sorted_and_disjoint(rows) }
-
-// No two rows that touch could be one row.
-pub spec fn are_joined(rows: [Row]) -> Bool {
-  every i in 1..rows.size {
-    rows[i - 1].end != rows[i].start or rows[i - 1].chain != rows[i].chain
-  }
-}
-
 pub spec fn Table.steps_at(self, position: Int) -> [Step<Action>] {
   chains.steps_from(@links, row_chain(@rows, position))
 }
@@ -250,12 +167,4 @@ pub spec fn Table.is_table_of(self, kinds: Kinds, regions: [Region<Action>]) -> 
       chains.steps_along(regions, around(regions, regions.size, position)),
     )
   }
-}
-
-spec fn row_chain(rows: [Row], position: Int) -> Int? {
-  rows[try rows.find_last_where(row => row.start <= position < row.end)].chain
-}
-
-spec fn piece_chain(pieces: [Piece], span_chains: [chains.Chain], position: Int) -> Int? {
-  try span_chains.get(try span_at(pieces, position))
 }

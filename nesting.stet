@@ -257,6 +257,13 @@ pub spec fn span_at(pieces: [Piece], position: Int) -> Int? {
   }
 }
 
+// The pieces say which span is innermost at each position.
+pub spec fn are_pieces_of(pieces: [Piece], nesting: Nesting) -> Bool {
+  are_sorted_and_disjoint(pieces) and every position: Int {
+    span_at(pieces, position) == innermost_at(nesting.spans, position)
+  }
+}
+
 spec fn are_cut_up_to(spans: [Span], pieces: [Piece], limit: Int) -> Bool {
   are_sorted_and_disjoint(pieces)
     and (every piece in pieces { piece.end <= limit and piece.span < spans.size })

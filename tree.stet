@@ -3,7 +3,7 @@
 
 import ./kinds { Ancestry, Kind }
 import ./nesting {
-  Nesting, Piece, are_spans_of, innermost_at, lineage_has_the_regions_around,
+  Nesting, Piece, are_pieces_of, are_spans_of, lineage_has_the_regions_around,
   lineage_is_the_way_out, span_at, up_to,
 }
 import ./outward { is_nearer }
@@ -194,11 +194,4 @@ fn piece_span(pieces: [Piece], position: Int) -> Size? {
   claim result == span_at(pieces, position)
 
   pieces[try find_stretch(pieces, position)].span
-}
-
-// The pieces say which span is innermost at each position.
-spec fn are_pieces_of(pieces: [Piece], nesting: Nesting) -> Bool {
-  are_sorted_and_disjoint(pieces) and every position: Int {
-    span_at(pieces, position) == innermost_at(nesting.spans, position)
-  }
 }
