@@ -31,13 +31,21 @@ pub fn nest<Action: Owned>(kinds: Kinds, regions: [Region<Action>]) -> Nesting f
   Nesting { spans, parents }
 }
 
+// How many spans ahead of a sweep each load starts. A region's handlers are behind a pointer in it,
+// so the region has to be loaded well before they're asked for. That gap is what matters: from 4
+// and 2 up to 64 and 32, test/large.stet takes about as long, but with no gap it's slower.
+const region_lead = 16
+const handlers_lead = 8
+
 // Starts loading the regions that a sweep through the spans will get to soon. They may be in any
 // order, so it would otherwise spend half of its time waiting for them.
 pub fn Nesting.prefetch<Action: Owned>(self, regions: [Region<Action>], at: Size, direction: i8) {
   proved require are_spans_of(@spans, regions)
 
-  if @spans.get(at + 16 * Int(direction)) is some(span) { regions.prefetch(span.region) }
-  if @spans.get(at + 8 * Int(direction)) is some(span) { regions[span.region].handlers.prefetch(0) }
+  if @spans.get(at + region_lead * Int(direction)) is some(span) { regions.prefetch(span.region) }
+  if @spans.get(at + handlers_lead * Int(direction)) is some(span) {
+    regions[span.region].handlers.prefetch(0)
+  }
 }
 
 pub fn opens_before(a: Span, b: Span) -> Bool {
