@@ -1,7 +1,7 @@
 // Chains of handlers and cleanups, stored so that equal tails are shared.
 
 import ./kinds { Ancestry, Kind, Kinds }
-import ./outward { Answer, catcher, catches, search_path }
+import ./outward { Answer, catcher_among, catches, search_path }
 import ./regions { Handler, Region, is_caught_by }
 
 pub type Step<Action: Owned> = handle(Handler<Action>) | clean_up(Action)
@@ -219,7 +219,7 @@ proof fn running_one_region<Action: Owned>(
 
   spec answer = run(kinds, steps_of(handlers, cleanup) + rest, kind)
   spec further = run(kinds, rest, kind)
-  claim if handlers.find_where(handler => catches(kinds, handler, kind)) is some(at) {
+  claim if catcher_among(kinds, handlers, kind) is some(at) {
     answer.cleanups.is_empty() and identical(answer.handler, some(handlers[at].action))
   } else {
     identical(answer.handler, further.handler)

@@ -3,13 +3,13 @@
 
 import ./kinds { Kind, Kinds }
 import ./outward {
-  around, catcher, catches, encloses, is_acceptable, is_nearer, reaches, search_outward,
-  search_path,
+  around, catch_depth, catcher, catcher_among, encloses, is_acceptable, is_nearer, reaches,
+  search_outward, search_path,
 }
 import ./places { Call, Place, Route, Target }
 import ./questions {
-  are_cleanups_of, can_signal, catcher_from, covers_target, has_cleanup, is_open, is_place_of,
-  is_route_of, left_by_move, open_at,
+  are_cleanups_of, can_signal, catch_depth_from, catcher_from, covers_target, has_cleanup, is_open,
+  is_place_of, is_route_of, left_by_move, open_at,
 }
 import ./regions { Handler, HandlerId, Region }
 
@@ -129,7 +129,7 @@ proof fn trimming_keeps_a_search<Action: Owned>(
   require is_trimmed(regions, deleted, trimmed), every index in path { 0 <= index < regions.size }
   decreases path.size
   claim identical(search_path(kinds, trimmed, path, kind), search_path(kinds, regions, path, kind))
-    or (path.find_where(index => catcher(kinds, regions[index], kind) is not none) is some(at)
+    or (catch_depth(kinds, regions, path, kind) is some(at)
       and catcher(kinds, regions[path[at]], kind) is some(handler)
       and is_deleted(deleted, path[at], handler))
 
@@ -149,8 +149,8 @@ proof fn trimming_keeps_the_catcher<Action: Owned>(
   decreases handlers.size
 
   spec kept = remaining(handlers, region, deleted)
-  spec found = kept.find_where(handler => catches(kinds.ancestry, handler, kind))
-  claim if handlers.find_where(handler => catches(kinds.ancestry, handler, kind)) is some(at) {
+  spec found = catcher_among(kinds.ancestry, kept, kind)
+  claim if catcher_among(kinds.ancestry, handlers, kind) is some(at) {
     is_deleted(deleted, region, at)
       or (found is some(moved)
         and identical(kept[moved], handlers[at])
@@ -286,8 +286,7 @@ pub proof fn trimming_keeps_a_route(
     }
   }
 
-  found =
-    path.find_where(index => catcher_from(kinds.ancestry, regions, place, kind, index) is not none)
+  found = catch_depth_from(kinds.ancestry, regions, place, kind)
   if found is some(depth) {
     trimming_keeps_the_catcher(kinds, regions[path[depth]].handlers, path[depth], deleted, kind)
     prove catcher_from(kinds.ancestry, trimmed, moved, kind, path[depth]) is not none

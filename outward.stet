@@ -71,9 +71,30 @@ pub spec fn catches<Action: Owned>(kinds: Ancestry, handler: Handler<Action>, ki
     and every out in handler.leaves_out { not kinds.descends(kind, out) }
 }
 
-// The position of a region's first handler that catches this kind.
+// The position of the first of these handlers that catches this kind.
+pub spec fn catcher_among<Action: Owned>(
+  kinds: Ancestry,
+  handlers: [Handler<Action>],
+  kind: Kind,
+) -> Int? {
+  handlers.find_where(handler => catches(kinds, handler, kind))
+}
+
+// The same, of a region's handlers.
 pub spec fn catcher<Action: Owned>(kinds: Kinds, region: Region<Action>, kind: Kind) -> Int? {
-  region.handlers.find_where(handler => catches(kinds.ancestry, handler, kind))
+  catcher_among(kinds.ancestry, region.handlers, kind)
+}
+
+// How far along a path the first region is that catches this kind.
+pub spec fn catch_depth<Action: Owned>(
+  kinds: Kinds,
+  regions: [Region<Action>],
+  path: [Int],
+  kind: Kind,
+) -> Int? {
+  require every index in path { 0 <= index < regions.size }
+
+  path.find_where(index => catcher(kinds, regions[index], kind) is not none)
 }
 
 pub spec data Answer<Action: Owned> { cleanups: List<Action>, handler: Action? }

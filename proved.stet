@@ -10,8 +10,8 @@ import ./handlers {
   compile, unreachable_handlers,
 }
 import ./outward {
-  around, catcher, catches, covers, is_acceptable, is_caught_inside, is_handler_of, is_nearer,
-  reaches, search_outward, search_path,
+  around, catch_depth, catcher, catches, covers, is_acceptable, is_caught_inside, is_handler_of,
+  is_nearer, reaches, search_outward, search_path,
 }
 import ./places
 import ./questions {
@@ -152,7 +152,7 @@ pub fn handler_is_fit(
 
   spec path = around(regions, regions.size, position)
   proof search_stops_at_first_catcher(kinds, regions, path, kind)
-  prove if path.find_where(index => catcher(kinds, regions[index], kind) is not none) is some(at) {
+  prove if catch_depth(kinds, regions, path, kind) is some(at) {
     catcher(kinds, regions[path[at]], kind) is some(handler)
       and reaches(kinds, regions, position, kind, HandlerId { region: path[at], handler })
   }
@@ -455,7 +455,7 @@ proof fn search_stops_at_first_catcher(
   decreases path.size
 
   spec found = search_path(kinds, regions, path, kind).handler
-  claim if path.find_where(index => catcher(kinds, regions[index], kind) is not none) is some(at) {
+  claim if catch_depth(kinds, regions, path, kind) is some(at) {
     catcher(kinds, regions[path[at]], kind) is some(handler)
       and found == regions[path[at]].handlers[handler].action
   } else {
@@ -477,8 +477,7 @@ proof fn search_cleans_up_to_first_catcher(
   decreases path.size
 
   spec cleanups = search_path(kinds, regions, path, kind).cleanups
-  spec depth =
-    path.find_where(index => catcher(kinds, regions[index], kind) is not none) else path.size
+  spec depth = catch_depth(kinds, regions, path, kind) else path.size
   spec due = path[..depth].filter(index => has_cleanup(regions, index))
   claim cleanups.size == due.size
     and every at, index in due { regions[index].cleanup == cleanups[at] }

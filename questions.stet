@@ -3,7 +3,7 @@
 
 import ./kinds { Ancestry, Kind, Kinds }
 import ./outward {
-  around, can_send, catcher, catches, covers, encloses, is_acceptable, is_handler_of, is_nearer,
+  around, can_send, catcher_among, covers, encloses, is_acceptable, is_handler_of, is_nearer,
   is_reachable, reaches, reaches_from,
 }
 import ./places { Call, Place, Route, RunError, Target }
@@ -83,7 +83,7 @@ pub spec fn are_cleanups_of<Action: Owned>(
   }
 }
 
-// Which of an open region's handlers catches a signal, if the signal gets that far.
+// Like `catcher`, for a signal from a place. One from a handler skips that handler's region.
 pub spec fn catcher_from<Action: Owned>(
   kinds: Ancestry,
   regions: [Region<Action>],
@@ -92,7 +92,20 @@ pub spec fn catcher_from<Action: Owned>(
   index: Int,
 ) -> Int? {
   if place is :handler(id) and id.region == index { return none }
-  (try regions.get(index)).handlers.find_where(handler => catches(kinds, handler, kind))
+  catcher_among(kinds, (try regions.get(index)).handlers, kind)
+}
+
+// Like `catch_depth`, for a signal from a place, whose path is the regions that are open there.
+pub spec fn catch_depth_from<Action: Owned>(
+  kinds: Ancestry,
+  regions: [Region<Action>],
+  place: Place,
+  kind: Kind,
+) -> Int? {
+  require is_place_of(regions, place)
+
+  open_at(regions, place)
+    .find_where(index => catcher_from(kinds, regions, place, kind, index) is not none)
 }
 
 // Whether a route leaves the open regions up to the first that catches the signal, and ends there.
@@ -106,7 +119,7 @@ pub spec fn is_route_of<Action: Owned>(
   require is_place_of(regions, place)
 
   path = open_at(regions, place)
-  depth = path.find_where(index => catcher_from(kinds, regions, place, kind, index) is not none)
+  depth = catch_depth_from(kinds, regions, place, kind)
     else return are_cleanups_of(route.cleanups, regions, path) and route.handler is none
 
   are_cleanups_of(route.cleanups, regions, path[..depth])
@@ -187,8 +200,7 @@ pub proof fn a_route_ends_where_the_search_does(
   claim (route.handler?.place == Place.handler(id)) == ends_at(kinds, regions, place, kind, id)
 
   path = open_at(regions, place)
-  if path.find_where(index => catcher_from(kinds.ancestry, regions, place, kind, index) is not none)
-      is some(depth) {
+  if catch_depth_from(kinds.ancestry, regions, place, kind) is some(depth) {
     open_regions_nest(kinds, regions, place, path[depth])
     prove every inner in 0..regions.size {
       if is_open(regions, place, inner) and is_nearer(regions, inner, path[depth]) {

@@ -8,8 +8,8 @@ import ./kinds { Kind, Kinds, any_kind, all_descend_from_any_kind }
 import ./nesting { Nesting, are_spans_of, nest }
 import ./numbering { Numbering, Range, is_in_any }
 import ./outward {
-  can_send, catcher, catches, is_acceptable, is_caught_inside, is_handler_of, is_reachable,
-  is_sound, is_sound_handler,
+  can_send, catcher, catcher_among, catches, is_acceptable, is_caught_inside, is_handler_of,
+  is_reachable, is_sound, is_sound_handler,
 }
 import ./range_map { RangeMap, RangeSet, union }
 import ./regions { Handler, HandlerId, Refusal, Region }
@@ -331,15 +331,13 @@ spec fn are_first_catchers<Action: Owned>(
   from: Int,
   catchers: RangeMap<Size>,
 ) -> Bool {
-  require from >= 0
+  require 0 <= from <= handlers.size
 
   every kind: Kind {
     every at: Size {
       if numbering.kinds.has(kind) {
         catchers.gives(numbering.number_of(kind), at)
-          == (from <= at < handlers.size
-            and catches(numbering.kinds, handlers[at], kind)
-            and every earlier in from..at { not catches(numbering.kinds, handlers[earlier], kind) })
+          == (catcher_among(numbering.kinds, handlers[from..], kind) == at - from)
       }
     }
   }

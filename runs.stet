@@ -5,7 +5,7 @@ import ./kinds { Kind, Kinds }
 import ./outward { around, is_acceptable, is_nearer }
 import ./places { Call, Place, Route, Target }
 import ./questions {
-  are_cleanups_of, catcher_from, covers_target, has_cleanup, is_open, is_place_of, is_route_of,
+  are_cleanups_of, catch_depth_from, covers_target, has_cleanup, is_open, is_place_of, is_route_of,
   left_by_move, open_at, open_regions_nest,
 }
 import ./regions { Region }
@@ -80,8 +80,7 @@ pub proof fn a_route_pays_its_way(
   }
 
   path = open_at(regions, place)
-  if path.find_where(index => catcher_from(kinds.ancestry, regions, place, kind, index) is not none)
-        is some(depth)
+  if catch_depth_from(kinds.ancestry, regions, place, kind) is some(depth)
       and route.handler is some(call) {
     open_regions_nest(kinds, regions, place, path[depth])
     same_members_sorted(
