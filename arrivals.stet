@@ -3,30 +3,9 @@
 
 import ./kinds { Kind, Kinds }
 import ./nesting { Nesting, are_spans_of, innermost_at }
-import ./outward {
-  can_send, catcher, covers, encloses, is_caught_between, is_caught_inside, is_handler_of,
-  is_reachable,
-}
-import ./regions { HandlerId, Region }
-
-// Whether a signal of this kind can get to a region's handlers, from a position or from a handler
-// or a cleanup inside it.
-pub spec fn arrives<Action: Owned>(
-  kinds: Kinds,
-  regions: [Region<Action>],
-  index: Int,
-  kind: Kind,
-) -> Bool {
-  region = regions.get(index) else return false
-  (any position: Int {
-    covers(region, position) and not is_caught_inside(kinds, regions, index, position, kind)
-  })
-    or any sender: Size {
-      encloses(regions, index, sender)
-        and can_send(kinds, regions, sender)
-        and not is_caught_between(kinds, regions, sender, index, kind)
-    }
-}
+import ./outward { catcher, covers, encloses }
+import ./reachability { arrives, can_send, is_caught_between, is_caught_inside }
+import ./regions { Region }
 
 // Whether a signal of this kind can come out of a region.
 pub spec fn escapes<Action: Owned>(
@@ -57,18 +36,6 @@ pub spec fn escapes_a_child<Action: Owned>(
 
   any child in first..nesting.spans.size {
     nesting.parents[child] == span and escapes(kinds, regions, nesting.spans[child].region, kind)
-  }
-}
-
-pub proof fn reachable_by_an_arrival<Action: Owned>(
-  kinds: Kinds,
-  regions: [Region<Action>],
-  id: HandlerId,
-) {
-  require is_handler_of(regions, id)
-  claim is_reachable(kinds, regions, id) == any kind: Kind {
-    arrives(kinds, regions, id.region, kind)
-      and catcher(kinds, regions[id.region], kind) == id.handler
   }
 }
 

@@ -3,14 +3,15 @@
 
 import ./kinds { Kind, Kinds }
 import ./outward {
-  around, catch_depth, catcher, catcher_among, encloses, is_acceptable, is_nearer, reaches,
-  search_outward, search_path,
+  around, catch_depth, catcher, catcher_among, is_acceptable, is_nearer, search_outward,
+  search_path,
 }
 import ./places { Call, Place, Route, Target }
 import ./questions {
   are_cleanups_of, can_signal, catch_depth_from, catcher_from, covers_target, has_cleanup, is_open,
   is_place_of, is_route_of, left_by_move, open_at,
 }
+import ./reachability { reaches }
 import ./regions { Handler, HandlerId, Region }
 
 // Whether `trimmed` is the same regions, but for the handlers that `deleted` names.

@@ -8,10 +8,11 @@ part rows
 import ./chains
 import ./kinds as hierarchy
 import ./nesting { nest }
-import ./outward { around, is_acceptable, is_handler_of, is_reachable }
+import ./outward { around, is_acceptable, is_handler_of }
 import ./places
 import ./questions { are_cleanups_of, is_place_of, is_route_of, left_by_move, signal_error }
 import ./reach
+import ./reachability { is_reachable }
 import ./regions as input
 import ./tree { Tree }
 

@@ -130,101 +130,6 @@ pub spec fn search_outward<Action: Owned>(
   search_path(kinds, regions, around(regions, regions.size, position), kind)
 }
 
-// Whether a signal is caught on its way out before it gets to a region.
-pub spec fn is_caught_inside<Action: Owned>(
-  kinds: Kinds,
-  regions: [Region<Action>],
-  region: Int,
-  position: Int,
-  kind: Kind,
-) -> Bool {
-  any inner in 0..regions.size {
-    covers(regions[inner], position)
-      and is_nearer(regions, inner, region)
-      and catcher(kinds, regions[inner], kind) is not none
-  }
-}
-
 pub spec fn is_handler_of<Action: Owned>(regions: [Region<Action>], id: HandlerId) -> Bool {
   id.region < regions.size and id.handler < regions[id.region].handlers.size
-}
-
-// Whether the search for a signal ends at this handler.
-pub spec fn reaches<Action: Owned>(
-  kinds: Kinds,
-  regions: [Region<Action>],
-  position: Int,
-  kind: Kind,
-  id: HandlerId,
-) -> Bool {
-  is_handler_of(regions, id)
-    and covers(regions[id.region], position)
-    and catcher(kinds, regions[id.region], kind) == id.handler
-    and not is_caught_inside(kinds, regions, id.region, position, kind)
-}
-
-// Whether a signal that has just left one region is caught before it gets to another.
-pub spec fn is_caught_between<Action: Owned>(
-  kinds: Kinds,
-  regions: [Region<Action>],
-  inner: Int,
-  outer: Int,
-  kind: Kind,
-) -> Bool {
-  any middle in 0..regions.size {
-    encloses(regions, middle, inner)
-      and encloses(regions, outer, middle)
-      and catcher(kinds, regions[middle], kind) is not none
-  }
-}
-
-// Whether the search for a signal from a region's handler or cleanup ends at this handler.
-pub spec fn reaches_from<Action: Owned>(
-  kinds: Kinds,
-  regions: [Region<Action>],
-  sender: Int,
-  kind: Kind,
-  id: HandlerId,
-) -> Bool {
-  is_handler_of(regions, id)
-    and encloses(regions, id.region, sender)
-    and catcher(kinds, regions[id.region], kind) == id.handler
-    and not is_caught_between(kinds, regions, sender, id.region, kind)
-}
-
-// Whether a signal can end at this handler, from a position or from a region inside it. A sender's
-// number is a Size, as in a Place, since a list in a proof can be longer than any real one.
-pub spec fn is_reachable<Action: Owned>(
-  kinds: Kinds,
-  regions: [Region<Action>],
-  id: HandlerId,
-) -> Bool {
-  decreases (width(regions, id.region), regions.size - id.region, 0)
-
-  (any position: Int {
-    any kind: Kind { reaches(kinds, regions, position, kind, id) }
-  })
-    or any sender: Size {
-      encloses(regions, id.region, sender)
-        and can_send(kinds, regions, sender)
-        and any kind: Kind { reaches_from(kinds, regions, sender, kind, id) }
-    }
-}
-
-// Whether a region has a marked cleanup, or a marked handler that can itself be reached.
-pub spec fn can_send<Action: Owned>(kinds: Kinds, regions: [Region<Action>], index: Int) -> Bool {
-  decreases (width(regions, index), regions.size - index, 1)
-
-  region = regions.get(index) else return false
-  (region.cleanup is not none and region.cleanup_may_fail) or any id: HandlerId {
-    id.region == index
-      and is_handler_of(regions, id)
-      and region.handlers[id.handler].may_fail
-      and is_reachable(kinds, regions, id)
-  }
-}
-
-pub spec fn width<Action: Owned>(regions: [Region<Action>], index: Int) -> Int {
-  region = regions.get(index) else return 0
-  max(0, region.end - region.start)
 }

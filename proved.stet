@@ -10,14 +10,16 @@ import ./handlers {
   compile, unreachable_handlers,
 }
 import ./outward {
-  around, catch_depth, catcher, catches, covers, is_acceptable, is_caught_inside, is_handler_of,
-  is_nearer, reaches, search_outward, search_path,
+  around, catch_depth, catcher, catches, covers, is_acceptable, is_handler_of, is_nearer,
+  search_outward, search_path,
 }
 import ./places
 import ./questions {
-  a_position_opens_its_regions, a_route_ends_where_the_search_does, ends_at, catcher_from,
-  has_cleanup, is_open, open_at, is_source, reachable_from_a_source, are_cleanups_of, can_signal,
-  is_place_of, is_route_of, left_by_move,
+  a_position_opens_its_regions, are_cleanups_of, can_signal, catcher_from, has_cleanup, is_open,
+  is_place_of, is_route_of, left_by_move, open_at,
+}
+import ./reachability {
+  a_route_ends_where_the_search_does, ends_at, is_caught_inside, reachable_from_a_source, reaches,
 }
 import ./runs {
   a_cleanup_pays_the_first, a_move_pays_its_way, a_route_pays_its_way, owed_after, owed_at,

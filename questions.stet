@@ -3,11 +3,10 @@
 
 import ./kinds { Ancestry, Kind, Kinds }
 import ./outward {
-  around, can_send, catcher_among, covers, encloses, is_acceptable, is_handler_of, is_nearer,
-  is_reachable, reaches, reaches_from,
+  around, catcher_among, covers, encloses, is_acceptable, is_handler_of, is_nearer,
 }
 import ./places { Call, Place, Route, RunError, Target }
-import ./regions { HandlerId, Region }
+import ./regions { Region }
 
 pub spec fn has_cleanup<Action: Owned>(regions: [Region<Action>], index: Int) -> Bool {
   0 <= index < regions.size and regions[index].cleanup is not none
@@ -148,30 +147,6 @@ pub spec fn left_by_move<Action: Owned>(
   open_at(regions, place).filter(index => not covers_target(regions, index, target))
 }
 
-// Whether the search for a signal from a place ends at this handler.
-pub spec fn ends_at<Action: Owned>(
-  kinds: Kinds,
-  regions: [Region<Action>],
-  place: Place,
-  kind: Kind,
-  id: HandlerId,
-) -> Bool {
-  match place {
-    :position(position) => reaches(kinds, regions, position, kind, id)
-    :handler(sender) => reaches_from(kinds, regions, sender.region, kind, id)
-    :cleanup(sender) => reaches_from(kinds, regions, sender, kind, id)
-  }
-}
-
-// Whether a signal can come from a place in some run.
-pub spec fn is_source<Action: Owned>(
-  kinds: Kinds,
-  regions: [Region<Action>],
-  place: Place,
-) -> Bool {
-  can_signal(regions, place) and if place is :handler(id) { is_reachable(kinds, regions, id) }
-}
-
 pub proof fn open_regions_nest(kinds: Kinds, regions: [Region<Int>], place: Place, inner: Int) {
   require is_acceptable(kinds, regions), is_place_of(regions, place), is_open(regions, place, inner)
   claim regions[inner].start < regions[inner].end
@@ -184,70 +159,5 @@ pub proof fn open_regions_nest(kinds: Kinds, regions: [Region<Int>], place: Plac
 pub proof fn a_position_opens_its_regions(regions: [Region<Int>], place: Place) {
   claim if place is :position(position) {
     open_at(regions, place) == around(regions, regions.size, position)
-  }
-}
-
-pub proof fn a_route_ends_where_the_search_does(
-  kinds: Kinds,
-  regions: [Region<Int>],
-  place: Place,
-  kind: Kind,
-  route: Route<Int>,
-  id: HandlerId,
-) {
-  require is_acceptable(kinds, regions), is_place_of(regions, place)
-  require is_route_of(route, kinds.ancestry, regions, place, kind)
-  claim (route.handler?.place == Place.handler(id)) == ends_at(kinds, regions, place, kind, id)
-
-  path = open_at(regions, place)
-  if catch_depth_from(kinds.ancestry, regions, place, kind) is some(depth) {
-    open_regions_nest(kinds, regions, place, path[depth])
-    prove every inner in 0..regions.size {
-      if is_open(regions, place, inner) and is_nearer(regions, inner, path[depth]) {
-        catcher_from(kinds.ancestry, regions, place, kind, inner) is none
-      }
-    }
-
-    prove route.handler is some(call)
-      and call.place is :handler(found)
-      and ends_at(kinds, regions, place, kind, found)
-  }
-}
-
-pub proof fn reachable_from_a_source(kinds: Kinds, regions: [Region<Int>], id: HandlerId) {
-  claim is_reachable(kinds, regions, id) == any place: Place {
-    is_source(kinds, regions, place) and any kind: Kind { ends_at(kinds, regions, place, kind, id) }
-  }
-
-  prove every position: Int {
-    every kind: Kind {
-      if reaches(kinds, regions, position, kind, id) {
-        is_source(kinds, regions, :position(position))
-          and ends_at(kinds, regions, :position(position), kind, id)
-      }
-    }
-  }
-
-  prove every sender: Size {
-    every kind: Kind {
-      if reaches_from(kinds, regions, sender, kind, id)
-          and has_cleanup(regions, sender)
-          and regions[sender].cleanup_may_fail {
-        is_source(kinds, regions, :cleanup(sender))
-          and ends_at(kinds, regions, :cleanup(sender), kind, id)
-      }
-    }
-  }
-
-  prove every sender: HandlerId {
-    every kind: Kind {
-      if reaches_from(kinds, regions, sender.region, kind, id)
-          and is_handler_of(regions, sender)
-          and regions[sender.region].handlers[sender.handler].may_fail
-          and is_reachable(kinds, regions, sender) {
-        is_source(kinds, regions, :handler(sender))
-          and ends_at(kinds, regions, :handler(sender), kind, id)
-      }
-    }
   }
 }

@@ -1,17 +1,15 @@
 // Finds the handlers that no signal can reach, by working out which kinds get to each region, from
 // the inside out. A set of kinds is kept as ranges of their numbers.
 
-import ./arrivals {
-  arrivals_come_from_children, arrives, escapes_a_child, has_own_position, reachable_by_an_arrival,
-}
+import ./arrivals { arrivals_come_from_children, escapes_a_child, has_own_position }
 import ./kinds { Kind, Kinds, any_kind, all_descend_from_any_kind }
 import ./nesting { Nesting, are_spans_of, nest }
 import ./numbering { Numbering, Range, is_in_any }
 import ./outward {
-  can_send, catcher, catcher_among, catches, is_acceptable, is_caught_inside, is_handler_of,
-  is_reachable, is_sound, is_sound_handler,
+  catcher, catcher_among, catches, is_acceptable, is_handler_of, is_sound, is_sound_handler,
 }
 import ./range_map { RangeMap, RangeSet, union }
+import ./reachability { arrives, can_send, is_caught_inside, is_reachable, reachable_by_an_arrival }
 import ./regions { Handler, HandlerId, Refusal, Region }
 
 // Why a handler is never reached: its region has no positions, or the given handler of the same
