@@ -68,7 +68,7 @@ pub fn find_unreachable<Action: Owned>(kinds: Kinds, regions: [Region<Action>]) 
 
   nesting = nest(kinds, regions)
   numbering = Numbering.new(kinds.ancestry)
-  hidden = find_hidden(kinds, numbering, regions, nesting)
+  unreached = unreachable_in_spans(kinds, numbering, regions, nesting)
   var found = List<Unreachable>()
   for index, region in regions {
     // The last handler comes before no other, and most regions have just the one.
@@ -82,7 +82,7 @@ pub fn find_unreachable<Action: Owned>(kinds: Kinds, regions: [Region<Action>]) 
       id = HandlerId { region: index, handler: at }
       if region.start == region.end {
         found.push(Unreachable { id, reason: :empty_region })
-      } else if hidden.has(id) {
+      } else if unreached.has(id) {
         first = catchers.get(numbering.number(handler.kind)) else at
         reason: Reason = if first < at { :earlier_handler(first) } else { :inner_regions }
         prove catches(kinds.ancestry, handler, handler.kind)
@@ -130,9 +130,10 @@ fn first_catchers<Action: Owned>(
   catchers
 }
 
-// Finds the unreachable handlers of the regions that aren't empty. It goes through the spans
-// backward, so when it gets to one, it knows which kinds escape from those inside it.
-fn find_hidden<Action: Owned>(
+// Finds the unreachable handlers of the regions that have spans, which leaves out the empty ones.
+// It goes through the spans backward, so when it gets to one, it knows which kinds escape from
+// those inside it.
+fn unreachable_in_spans<Action: Owned>(
   kinds: Kinds,
   numbering: Numbering,
   regions: [Region<Action>],
@@ -142,13 +143,13 @@ fn find_hidden<Action: Owned>(
   proved require is_acceptable(kinds, regions) and are_spans_of(nesting.spans, regions)
   claim every id: HandlerId {
     result.has(id)
-      == (is_hidden(kinds, regions, id) and regions[id.region].start < regions[id.region].end)
+      == (is_unreachable(kinds, regions, id) and regions[id.region].start < regions[id.region].end)
   }
 
   // Every kind gets to a span that's innermost at some position. For the others, `waiting` has the
   // kinds that have escaped from their children so far.
   var gets_all = nesting.innermost_spans(), waiting = Map<Size, RangeSet>()
-  var hidden = Set<HandlerId>()
+  var unreached = Set<HandlerId>()
   for at, span in reverse nesting.spans {
     invariant gets_all.size == nesting.spans.size
     invariant every outer in 0..at {
@@ -163,8 +164,8 @@ fn find_hidden<Action: Owned>(
     }
 
     invariant every id: HandlerId {
-      hidden.has(id)
-        == (is_hidden(kinds, regions, id)
+      unreached.has(id)
+        == (is_unreachable(kinds, regions, id)
           and any i in at..nesting.spans.size { nesting.spans[i].region == id.region })
     }
 
@@ -180,7 +181,7 @@ fn find_hidden<Action: Owned>(
       arrivals_come_from_children(kinds, regions, nesting, at, kind)
     }
 
-    can_fail = try_handlers(kinds, numbering, regions, span.region, edit signals, edit hidden)
+    can_fail = try_handlers(kinds, numbering, regions, span.region, edit signals, edit unreached)
     parent = nesting.parents[at] else continue
     if can_fail {
       gets_all[parent] = true
@@ -189,7 +190,7 @@ fn find_hidden<Action: Owned>(
     }
   }
 
-  hidden
+  unreached
 }
 
 // Takes the kinds that a region catches out of those that get to it, and notes each handler that
@@ -200,7 +201,7 @@ fn try_handlers<Action: Owned>(
   regions: [Region<Action>],
   index: Size,
   edit signals: RangeSet,
-  edit hidden: Set<HandlerId>,
+  edit unreached: Set<HandlerId>,
 ) -> Bool {
   proved require identical(numbering.kinds, kinds.ancestry)
   proved require index < regions.size and is_sound(kinds, regions[index])
@@ -219,8 +220,8 @@ fn try_handlers<Action: Owned>(
   }
 
   claim every id: HandlerId {
-    hidden.has(id)
-      == ((old hidden).has(id) or (id.region == index and is_hidden(kinds, regions, id)))
+    unreached.has(id)
+      == ((old unreached).has(id) or (id.region == index and is_unreachable(kinds, regions, id)))
   }
 
   region = regions[index]
@@ -235,9 +236,9 @@ fn try_handlers<Action: Owned>(
     }
 
     invariant every id: HandlerId {
-      hidden.has(id)
-        == ((old hidden).has(id)
-          or (id.region == index and id.handler < at and is_hidden(kinds, regions, id)))
+      unreached.has(id)
+        == ((old unreached).has(id)
+          or (id.region == index and id.handler < at and is_unreachable(kinds, regions, id)))
     }
 
     invariant can_fail
@@ -254,7 +255,7 @@ fn try_handlers<Action: Owned>(
       reachable_by_an_arrival(kinds, regions, id)
     }
 
-    if not is_reached { hidden.add(id) } else if handler.may_fail { can_fail = true }
+    if not is_reached { unreached.add(id) } else if handler.may_fail { can_fail = true }
   }
 
   can_fail
@@ -318,7 +319,14 @@ fn caught_ranges<Action: Owned>(
   numbering.range(handler.kind).without(handler.leaves_out.map(out => numbering.range(out)))
 }
 
-spec fn is_hidden<Action: Owned>(kinds: Kinds, regions: [Region<Action>], id: HandlerId) -> Bool {
+// The claims above are written in terms of these definitions, which are never compiled.
+
+// Every handler of an empty region is unreachable.
+spec fn is_unreachable<Action: Owned>(
+  kinds: Kinds,
+  regions: [Region<Action>],
+  id: HandlerId,
+) -> Bool {
   is_handler_of(regions, id) and not is_reachable(kinds, regions, id)
 }
 
@@ -364,8 +372,6 @@ pub spec fn are_exact_up_to<Action: Owned>(
 ) -> Bool {
   every id: HandlerId {
     reports.any(report => report.id == id)
-      == (is_handler_of(regions, id)
-        and is_before(id, region, handler)
-        and not is_reachable(kinds, regions, id))
+      == (is_unreachable(kinds, regions, id) and is_before(id, region, handler))
   }
 }

@@ -11,8 +11,8 @@
 //   can_signal    The table takes a signal from this place, as it's a position or is marked. This
 //                 one is in questions.stet.
 //   is_source     The place can signal, and a run can get there: if it's a handler, it's reachable.
-//   can_send      One of this region's handlers, or its cleanup, is a source. It doesn't check for
-//                 an empty region, since `encloses` rules those out wherever it's used.
+//   can_send      One of this region's handlers, or its cleanup, is a source. It's only asked of
+//                 regions that aren't empty, and doesn't check that itself.
 //
 // And two are about all the signals that those send:
 //   is_reachable  One of them, of some kind, ends at this handler.

@@ -5,7 +5,7 @@ import ./kinds { Kind, Kinds }
 import ./outward { around, is_acceptable, is_nearer }
 import ./places { Call, Place, Route, Target }
 import ./questions {
-  are_cleanups_of, catch_depth_from, covers_target, has_cleanup, is_open, is_place_of, is_route_of,
+  are_cleanups_of, catch_depth_from, covers_target, has_cleanup, is_place_of, is_route_of,
   left_by_move, open_at, open_regions_nest,
 }
 import ./regions { Region }

@@ -4,7 +4,7 @@ import handlers { HandlerId, compile, unreachable_handlers }
 import ./helpers { without_reported }
 import ./model {
   Plan, build, may_fail, places, reached_handlers, search, search_move, search_signal, targets,
-  why_hidden,
+  why_unreachable,
 }
 
 test "the table agrees with searching outward" (plan: Plan) {
@@ -97,7 +97,7 @@ test "a handler is reported exactly when no search ends at it" (plan: Plan) {
 test "each report gives the first reason that applies" (plan: Plan) {
   world = build(plan)
   for report in unreachable_handlers(world.kinds, world.regions) {
-    expect report.reason == why_hidden(world, report.id)
+    expect report.reason == why_unreachable(world, report.id)
   }
 }
 

@@ -102,7 +102,7 @@ pub fn search(world: World, position: Int, kind: Kind) -> Outcome<Int> {
 }
 
 // Says why a handler is never reached, given that it isn't.
-pub fn why_hidden(world: World, id: HandlerId) -> Reason {
+pub fn why_unreachable(world: World, id: HandlerId) -> Reason {
   region = world.regions[id.region]
   if region.start == region.end { return :empty_region }
   kind = region.handlers[id.handler].kind
