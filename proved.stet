@@ -10,21 +10,20 @@ import ./handlers {
   compile, unreachable_handlers,
 }
 import ./outward {
-  around, catch_depth, catcher, catches, covers, is_acceptable, is_handler_of, is_nearer,
-  search_outward, search_path,
+  around, catch_depth, catcher, catches, covers, is_acceptable, is_handler_of, search_outward,
 }
-import ./places
 import ./questions {
-  a_position_opens_its_regions, are_cleanups_of, can_signal, catcher_from, has_cleanup, is_open,
-  is_place_of, is_route_of, left_by_move, open_at,
+  a_position_opens_its_regions, are_cleanups_of, can_signal, catcher_from, is_open, is_place_of,
+  is_route_of, left_by_move, open_at,
 }
 import ./reachability {
   a_route_ends_where_the_search_does, ends_at, is_caught_inside, reachable_from_a_source, reaches,
 }
-import ./runs {
-  a_cleanup_pays_the_first, a_move_pays_its_way, a_route_pays_its_way, owed_after, owed_at,
-  pays_first,
+import ./runs { owed_after }
+import ./searches {
+  search_cleans_up_to_first_catcher, search_lists_the_regions_left, search_stops_at_first_catcher,
 }
+import ./turns { Run, Turn }
 
 // The table gives the same answer as searching outward through the original regions.
 pub fn compile_and_look_up<Action: Owned + Key + Copy>(
@@ -273,94 +272,24 @@ spec fn is_reported(reports: [Unreachable], place: Place) -> Bool {
   place is :handler(id) and reports.any(report => report.id == id)
 }
 
-pub type Question = signal(Kind) | move(Target)
-
-// What a run asks next, and which of that answer's cleanups fails, if one does.
-pub data Turn { question: Question, failing: Size? }
-
 // Whatever a run asks and whatever fails, it only ever runs the cleanup of the innermost region
-// that it has entered and not yet cleaned up, and none is owed once it's over. That's when it goes
-// out, has a signal that isn't caught, or is refused and so moves out. This returns the places that
-// it visits, and whether it's over.
-pub fn runs_clean_up_once(
-  kinds: Kinds,
-  regions: [Region<Int>],
-  start: Int,
-  turns: [Turn],
-) -> (List<Place>, Bool) {
+// that it has entered and not yet cleaned up, and none is owed once it's over. turns.stet has the
+// run, and runs.stet says what's owed.
+pub fn runs_clean_up_once(kinds: Kinds, regions: [Region<Int>], start: Int, turns: [Turn]) -> Run {
   claim succeeds == is_acceptable(kinds, regions)
   claim if succeeds {
-    owed_after(regions, result.0) is some(owed) and (owed.is_empty() or not result.1)
+    owed_after(regions, result.visited) is some(owed) and (owed.is_empty() or not result.is_over)
   }
-
-  claim if fails places.RunError(error) { error is not :unknown_place(_) }
 
   flat = compile(kinds, regions)
-  var place = Place.position(start), visited: List<Place> = [place]
-  proof a_position_opens_its_regions(regions, place)
+  var run = Run.new(regions, start)
   for turn in turns {
-    invariant is_place_of(regions, place)
-      and owed_after(regions, visited) == some(owed_at(regions, place))
+    invariant run.keeps_up(regions)
 
-    route = match turn.question {
-      :signal(kind) => flat.signal(place, kind) catch _ {
-        rest = flat.move(place, :out)
-        proof a_move_pays_its_way(kinds, regions, place, :out, rest)
-        visit_cleanups(kinds, regions, rest, edit place, edit visited)
-        return (visited, true)
-      }
-      :move(target) => Route { cleanups: flat.move(place, target), handler: none }
-    }
-
-    proof if turn.question is :signal(kind) {
-      a_route_pays_its_way(kinds, regions, place, kind, route)
-    } else if turn.question is :move(target) {
-      a_move_pays_its_way(kinds, regions, place, target, route.cleanups)
-    }
-
-    if turn.failing is some(at) and at < route.cleanups.size {
-      visit_cleanups(kinds, regions, route.cleanups[..at + 1], edit place, edit visited)
-      continue
-    }
-
-    visit_cleanups(kinds, regions, route.cleanups, edit place, edit visited)
-    if route.handler is some(call) {
-      place = copy call.place
-    } else if turn.question is :move(:position(position)) {
-      place = :position(position)
-    } else {
-      return (visited, true)
-    }
-
-    proof a_position_opens_its_regions(regions, place)
-    visited.push(place)
+    if not run.is_over { run.take_turn(kinds, regions, flat, turn) }
   }
 
-  (visited, false)
-}
-
-fn visit_cleanups(
-  kinds: Kinds,
-  regions: [Region<Int>],
-  calls: [Call<Int>],
-  edit place: Place,
-  edit visited: List<Place>,
-) {
-  spec owed = owed_at(regions, old place)
-  proved require is_acceptable(kinds, regions) and is_place_of(regions, place)
-  proved require pays_first(calls, owed_at(regions, place))
-    and owed_after(regions, visited) == some(owed_at(regions, place))
-  claim is_place_of(regions, place) and owed_at(regions, place) == owed[calls.size..]
-  claim owed_after(regions, visited) == some(owed_at(regions, place))
-
-  for at, call in calls {
-    invariant is_place_of(regions, place) and owed_at(regions, place) == owed[at..]
-    invariant owed_after(regions, visited) == some(owed_at(regions, place))
-
-    proof a_cleanup_pays_the_first(kinds, regions, place, call.place)
-    place = call.place
-    visited.push(place)
-  }
+  run
 }
 
 // Deleting all the reported handlers, or any of them, changes no answer and causes no refusal.
@@ -445,75 +374,6 @@ pub fn deleting_handlers_keeps_moves(
   after = compile_and_move(kinds, trimmed, moved, target)
   proof trimming_keeps_a_move(regions, deleted, trimmed, place, moved, target, before, after)
   (before, after)
-}
-
-proof fn search_stops_at_first_catcher(
-  kinds: Kinds,
-  regions: [Region<Int>],
-  path: [Int],
-  kind: Kind,
-) {
-  require every index in path { 0 <= index < regions.size }
-  decreases path.size
-
-  spec found = search_path(kinds, regions, path, kind).handler
-  claim if catch_depth(kinds, regions, path, kind) is some(at) {
-    catcher(kinds, regions[path[at]], kind) is some(handler)
-      and found == regions[path[at]].handlers[handler].action
-  } else {
-    found is none
-  }
-
-  if path.size > 0 {
-    search_stops_at_first_catcher(kinds, regions, path[1..], kind)
-  }
-}
-
-proof fn search_cleans_up_to_first_catcher(
-  kinds: Kinds,
-  regions: [Region<Int>],
-  path: [Int],
-  kind: Kind,
-) {
-  require every index in path { 0 <= index < regions.size }
-  decreases path.size
-
-  spec cleanups = search_path(kinds, regions, path, kind).cleanups
-  spec depth = catch_depth(kinds, regions, path, kind) else path.size
-  spec due = path[..depth].filter(index => has_cleanup(regions, index))
-  claim cleanups.size == due.size
-    and every at, index in due { regions[index].cleanup == cleanups[at] }
-
-  if path.size > 0 {
-    search_cleans_up_to_first_catcher(kinds, regions, path[1..], kind)
-  }
-}
-
-proof fn search_lists_the_regions_left(
-  kinds: Kinds,
-  regions: [Region<Int>],
-  path: [Int],
-  kind: Kind,
-) {
-  require every index, region in regions { region.cleanup is none or region.cleanup == index }
-  require every index in path { 0 <= index < regions.size }
-  require path.strictly_sorted((a, b) => is_nearer(regions, a, b))
-  decreases path.size
-
-  spec cleanups = search_path(kinds, regions, path, kind).cleanups
-  claim cleanups.strictly_sorted((a, b) => is_nearer(regions, a, b))
-  claim every index: Int {
-    cleanups.has(index)
-      == (path.has(index) and regions[index].cleanup is not none and every inner in path {
-        if inner == index or is_nearer(regions, inner, index) {
-          catcher(kinds, regions[inner], kind) is none
-        }
-      })
-  }
-
-  if path.size > 0 {
-    search_lists_the_regions_left(kinds, regions, path[1..], kind)
-  }
 }
 
 // In any table, chains with the same steps start at the same link. That goes for the rest of a
