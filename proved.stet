@@ -1,5 +1,14 @@
 // The package's promises, stated about the calls that a user makes. This file is only here for its
-// proofs, and users can't import it.
+// proofs, and users can't import it. Each function is a law: its claims are the promise, and its
+// body makes the calls. The laws are in six groups:
+//
+//   1. The table agrees with searching the regions.
+//   2. A signal goes to a handler that's meant for it.
+//   3. Each cleanup runs once, innermost first.
+//   4. The report is exact, and what it names can be deleted.
+//   5. A table stores each chain once.
+//   6. Regions are only refused in one way.
+
 import ./chains { equal_chains_are_one, running_is_searching, steps_from }
 import ./deletion {
   is_same_place, is_same_route, is_trimmed, trimming_keeps_a_move, trimming_keeps_a_place,
@@ -25,7 +34,9 @@ import ./searches {
 }
 import ./turns { Run, Turn }
 
-// The table gives the same answer as searching outward through the original regions.
+// 1. The table agrees with searching the regions.
+
+// A lookup gives the same answer as searching outward through the original regions.
 pub fn compile_and_look_up<Action: Owned + Key + Copy>(
   kinds: Kinds,
   regions: [Region<Action>],
@@ -42,7 +53,7 @@ pub fn compile_and_look_up<Action: Owned + Key + Copy>(
   compile(kinds, regions).lookup(position, kind)
 }
 
-// So it does for a signal from any place.
+// So does a signal from any place.
 pub fn compile_and_signal<Action: Owned + Key + Copy>(
   kinds: Kinds,
   regions: [Region<Action>],
@@ -56,7 +67,7 @@ pub fn compile_and_signal<Action: Owned + Key + Copy>(
   compile(kinds, regions).signal(place, kind)
 }
 
-// And for a move.
+// And so does a move.
 pub fn compile_and_move<Action: Owned + Key + Copy>(
   kinds: Kinds,
   regions: [Region<Action>],
@@ -77,48 +88,43 @@ pub fn signal_agrees_with_lookup(
   regions: [Region<Int>],
   position: Int,
   kind: Kind,
-) -> (Route<Int>, Outcome<Int>) {
+) -> BothAnswers {
   claim succeeds == (is_acceptable(kinds, regions) and kinds.has(kind))
   claim if succeeds {
-    result.0.cleanups.map(call => call.action) == result.1.cleanups
-      and result.0.handler?.action == result.1.handler
+    result.signal.cleanups.map(call => call.action) == result.lookup.cleanups
+      and result.signal.handler?.action == result.lookup.handler
   }
 
   spec path = around(regions, regions.size, position)
   proof a_position_opens_its_regions(regions, :position(position))
   proof search_stops_at_first_catcher(kinds, regions, path, kind)
   proof search_cleans_up_to_first_catcher(kinds, regions, path, kind)
-  (
-    compile_and_signal(kinds, regions, :position(position), kind),
-    compile_and_look_up(kinds, regions, position, kind),
-  )
+  BothAnswers {
+    signal: compile_and_signal(kinds, regions, :position(position), kind),
+    lookup: compile_and_look_up(kinds, regions, position, kind),
+  }
 }
 
-// Generic code is proved for the types that it's given. The laws below give it Int, and this Text.
+// Generic code is proved for the types that it's given. The other laws give it Int, and this gives
+// it Text. It drops each refusal, so that every call is made whatever the others do.
 pub fn with_text_actions(
   kinds: Kinds,
   regions: [Region<Text>],
   position: Int,
-  kind: Kind,
-) -> (Outcome<Text>, List<Unreachable>) {
-  claim never panics
-
-  (compile_and_look_up(kinds, regions, position, kind), unreachable_handlers(kinds, regions))
-}
-
-pub fn run_with_text_actions(
-  kinds: Kinds,
-  regions: [Region<Text>],
   place: Place,
   kind: Kind,
   target: Target,
-) -> (Route<Text>, List<Call<Text>>) {
+) {
   claim never panics
 
-  (compile_and_signal(kinds, regions, place, kind), compile_and_move(kinds, regions, place, target))
+  _ = compile_and_look_up(kinds, regions, position, kind) catch _ {}
+  _ = compile_and_signal(kinds, regions, place, kind) catch _ {}
+  _ = compile_and_move(kinds, regions, place, target) catch _ {}
+  _ = unreachable_handlers(kinds, regions) catch _ {}
 }
 
-// The laws below say what must never go wrong, without going by how the search works.
+// 2. A signal goes to a handler that's meant for it. These laws say what must never go wrong,
+// without going by how the search works.
 
 // A signal is never dropped while a handler for it is around, and never given to a handler that's
 // for another kind or another place, that leaves its kind out, or that was reported as unreachable.
@@ -127,9 +133,9 @@ pub fn handler_is_fit(
   regions: [Region<Int>],
   position: Int,
   kind: Kind,
-) -> (Int?, List<Unreachable>) {
+) -> WithReports<Outcome<Int>> {
   claim if succeeds {
-    (result.0 is none) == every region in regions {
+    (result.answer.handler is none) == every region in regions {
       if region.start <= position < region.end {
         every handler in region.handlers {
           not kinds.descends(kind, handler.kind)
@@ -139,7 +145,7 @@ pub fn handler_is_fit(
     }
   }
 
-  claim if succeeds and result.0 is some(action) {
+  claim if succeeds and result.answer.handler is some(action) {
     any id: HandlerId {
       regions.get(id.region) is some(region)
         and region.handlers.get(id.handler) is some(handler)
@@ -147,7 +153,7 @@ pub fn handler_is_fit(
         and region.start <= position < region.end
         and kinds.descends(kind, handler.kind)
         and not handler.leaves_out.any(out => kinds.descends(kind, out))
-        and not result.1.any(report => report.id == id)
+        and not result.reports.any(report => report.id == id)
     }
   }
 
@@ -158,14 +164,13 @@ pub fn handler_is_fit(
       and reaches(kinds, regions, position, kind, HandlerId { region: path[at], handler })
   }
 
-  (
-    compile_and_look_up(kinds, regions, position, kind).handler,
-    unreachable_handlers(kinds, regions),
-  )
+  WithReports {
+    answer: compile_and_look_up(kinds, regions, position, kind),
+    reports: unreachable_handlers(kinds, regions),
+  }
 }
 
 // From any place, a handler never gets a signal of a kind that it leaves out, or of one below that.
-// Yet what it leaves out never costs it a signal of its own kind.
 pub fn left_out_kinds_pass_by(
   kinds: Kinds,
   regions: [Region<Int>],
@@ -178,6 +183,17 @@ pub fn left_out_kinds_pass_by(
     }
   }
 
+  compile_and_signal(kinds, regions, place, kind)
+}
+
+// What a handler leaves out never costs it its own kind. So a signal is never uncaught while a
+// region that it tries has a handler for just that kind.
+pub fn own_kind_is_always_caught(
+  kinds: Kinds,
+  regions: [Region<Int>],
+  place: Place,
+  kind: Kind,
+) -> Route<Int> {
   claim if succeeds and result.handler is none {
     every index, region in regions {
       if is_open(regions, place, index) and not (place is :handler(id) and id.region == index) {
@@ -200,8 +216,10 @@ pub fn left_out_kinds_pass_by(
   route
 }
 
-// Two regions may have equal cleanups, so to tell them apart, each cleanup here is its region's
-// number.
+// 3. Each cleanup runs once, innermost first.
+
+// A lookup lists the cleanups of just the regions that it leaves, once each, innermost first. Two
+// regions may have equal cleanups, so to tell them apart, each cleanup here is its region's number.
 pub fn cleanups_are_exact(
   kinds: Kinds,
   regions: [Region<Int>],
@@ -239,39 +257,6 @@ pub fn cleanups_are_exact(
   compile_and_look_up(kinds, regions, position, kind).cleanups
 }
 
-// The table sends a signal to a handler just when the search ends there. And a handler is left out
-// of the report just when some search does, from a place that can signal and isn't reported itself.
-pub fn reports_agree_with_signals(
-  kinds: Kinds,
-  regions: [Region<Int>],
-  place: Place,
-  kind: Kind,
-  id: HandlerId,
-) -> (Route<Int>, List<Unreachable>) {
-  claim if succeeds {
-    (result.0.handler?.place == Place.handler(id)) == ends_at(kinds, regions, place, kind, id)
-  }
-
-  claim if succeeds and is_handler_of(regions, id) {
-    (not is_reported(result.1, :handler(id))) == any source: Place {
-      can_signal(regions, source)
-        and not is_reported(result.1, source)
-        and any signal: Kind { ends_at(kinds, regions, source, signal, id) }
-    }
-  }
-
-  route = compile_and_signal(kinds, regions, place, kind)
-  reports = unreachable_handlers(kinds, regions)
-  proof a_route_ends_where_the_search_does(kinds, regions, place, kind, route, id)
-  proof reachable_from_a_source(kinds, regions, id)
-
-  (route, reports)
-}
-
-spec fn is_reported(reports: [Unreachable], place: Place) -> Bool {
-  place is :handler(id) and reports.any(report => report.id == id)
-}
-
 // Whatever a run asks and whatever fails, it only ever runs the cleanup of the innermost region
 // that it has entered and not yet cleaned up, and none is owed once it's over. turns.stet has the
 // run, and runs.stet says what's owed.
@@ -292,7 +277,38 @@ pub fn runs_clean_up_once(kinds: Kinds, regions: [Region<Int>], start: Int, turn
   run
 }
 
-// Deleting all the reported handlers, or any of them, changes no answer and causes no refusal.
+// 4. The report is exact, and what it names can be deleted.
+
+// The table sends a signal to a handler just when the search ends there. And a handler is left out
+// of the report just when some search does, from a place that can signal and isn't reported itself.
+pub fn reports_agree_with_signals(
+  kinds: Kinds,
+  regions: [Region<Int>],
+  place: Place,
+  kind: Kind,
+  id: HandlerId,
+) -> WithReports<Route<Int>> {
+  claim if succeeds {
+    (result.answer.handler?.place == Place.handler(id)) == ends_at(kinds, regions, place, kind, id)
+  }
+
+  claim if succeeds and is_handler_of(regions, id) {
+    (not is_reported(result.reports, :handler(id))) == any source: Place {
+      can_signal(regions, source)
+        and not is_reported(result.reports, source)
+        and any signal: Kind { ends_at(kinds, regions, source, signal, id) }
+    }
+  }
+
+  route = compile_and_signal(kinds, regions, place, kind)
+  reports = unreachable_handlers(kinds, regions)
+  proof a_route_ends_where_the_search_does(kinds, regions, place, kind, route, id)
+  proof reachable_from_a_source(kinds, regions, id)
+
+  WithReports { answer: route, reports }
+}
+
+// Deleting all the reported handlers, or any of them, changes no lookup and causes no refusal.
 pub fn deleting_reports_is_safe(
   kinds: Kinds,
   regions: [Region<Int>],
@@ -300,19 +316,16 @@ pub fn deleting_reports_is_safe(
   trimmed: [Region<Int>],
   position: Int,
   kind: Kind,
-) -> (List<Unreachable>, Outcome<Int>, Outcome<Int>) {
+) -> Deletion<Outcome<Int>> {
   proved require is_trimmed(regions, deleted, trimmed)
   claim succeeds == (is_acceptable(kinds, regions) and kinds.has(kind))
-  claim if succeeds and deleted.all(id => result.0.any(report => report.id == id)) {
-    result.1 == result.2
-  }
+  claim if succeeds and are_all_reported(result.reports, deleted) { result.before == result.after }
 
   proof trimming_keeps_the_answer(kinds, regions, deleted, trimmed, position, kind)
-  (
-    unreachable_handlers(kinds, regions),
-    compile_and_look_up(kinds, regions, position, kind),
-    compile_and_look_up(kinds, trimmed, position, kind),
-  )
+  reports = unreachable_handlers(kinds, regions)
+  before = compile_and_look_up(kinds, regions, position, kind)
+  after = compile_and_look_up(kinds, trimmed, position, kind)
+  Deletion { reports, before, after }
 }
 
 // Nor does it change a run. Take two runs at the same place, which isn't a reported handler, one in
@@ -326,16 +339,16 @@ pub fn deleting_reports_keeps_signals(
   place: Place,
   moved: Place,
   kind: Kind,
-) -> (List<Unreachable>, Route<Int>, Route<Int>) {
+) -> Deletion<Route<Int>> {
   proved require is_trimmed(regions, deleted, trimmed)
   proved require is_place_of(regions, place) and is_same_place(deleted, place, moved)
   claim succeeds
     == (is_acceptable(kinds, regions) and can_signal(regions, place) and kinds.has(kind))
   claim if succeeds
-      and deleted.all(id => result.0.any(report => report.id == id))
-      and not is_reported(result.0, place) {
-    is_same_route(deleted, result.1, result.2)
-      and if result.1.handler is some(call) { not is_reported(result.0, call.place) }
+      and are_all_reported(result.reports, deleted)
+      and not is_reported(result.reports, place) {
+    is_same_route(deleted, result.before, result.after)
+      and if result.before.handler is some(call) { not is_reported(result.reports, call.place) }
   }
 
   proof trimming_keeps_a_place(kinds, regions, deleted, trimmed, place, moved)
@@ -351,7 +364,7 @@ pub fn deleting_reports_keeps_signals(
     trimming_keeps_a_route(kinds, regions, deleted, trimmed, place, moved, kind, before, after)
   }
 
-  (reports, before, after)
+  Deletion { reports, before, after }
 }
 
 // And a move takes both through the same cleanups, whichever handlers are deleted.
@@ -363,18 +376,20 @@ pub fn deleting_handlers_keeps_moves(
   place: Place,
   moved: Place,
   target: Target,
-) -> (List<Call<Int>>, List<Call<Int>>) {
+) -> Moves {
   proved require is_trimmed(regions, deleted, trimmed)
   proved require is_place_of(regions, place) and is_same_place(deleted, place, moved)
   claim succeeds == is_acceptable(kinds, regions)
-  claim if succeeds { result.0 == result.1 }
+  claim if succeeds { result.before == result.after }
 
   proof trimming_keeps_a_place(kinds, regions, deleted, trimmed, place, moved)
   before = compile_and_move(kinds, regions, place, target)
   after = compile_and_move(kinds, trimmed, moved, target)
   proof trimming_keeps_a_move(regions, deleted, trimmed, place, moved, target, before, after)
-  (before, after)
+  Moves { before, after }
 }
+
+// 5. A table stores each chain once.
 
 // In any table, chains with the same steps start at the same link. That goes for the rest of a
 // chain from any of its links too, so chains that end alike share their ends.
@@ -385,9 +400,29 @@ pub proof fn equal_chains_are_shared(flat: Table<Int>, a: Size, b: Size) {
   equal_chains_are_one(flat.links, a, b)
 }
 
+// 6. Regions are only refused in one way.
+
 // The order of faults leaves no choice, so a list of regions can only be refused in one way.
 pub proof fn one_refusal_comes_first(kinds: Kinds, regions: [Region<Int>], a: Refusal, b: Refusal) {
   require a.is_true_of(kinds, regions), a.comes_first_in(kinds, regions)
   require b.is_true_of(kinds, regions), b.comes_first_in(kinds, regions)
   claim a == b
+}
+
+// A law about several calls returns their answers in one of these, so that its claims can name
+// them.
+
+data BothAnswers { signal: Route<Int>, lookup: Outcome<Int> }
+data WithReports<Answer: Owned> { answer: Answer, reports: List<Unreachable> }
+
+// The answers to one question before and after some handlers are deleted.
+data Deletion<Answer: Owned> { reports: List<Unreachable>, before: Answer, after: Answer }
+data Moves { before: List<Call<Int>>, after: List<Call<Int>> }
+
+spec fn is_reported(reports: [Unreachable], place: Place) -> Bool {
+  place is :handler(id) and reports.any(report => report.id == id)
+}
+
+spec fn are_all_reported(reports: [Unreachable], ids: [HandlerId]) -> Bool {
+  ids.all(id => is_reported(reports, :handler(id)))
 }
