@@ -269,6 +269,7 @@ pub fn runs_clean_up_once(kinds: Kinds, regions: [Region<Int>], start: Int, turn
   flat = compile(kinds, regions)
   var run = Run.new(regions, start)
   for turn in turns {
+    // Between turns, the run owes just the cleanups of the regions that are open where it is.
     invariant run.keeps_up(regions)
 
     if not run.is_over { run.take_turn(kinds, regions, flat, turn) }

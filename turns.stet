@@ -22,7 +22,6 @@ pub fn Run.new(regions: [Region<Int>], start: Int) -> Run {
   claim result.keeps_up(regions)
 
   place = Place.position(start)
-  proof a_position_opens_its_regions(regions, place)
   Run { place, visited: [place], is_over: false }
 }
 
@@ -79,9 +78,7 @@ fn Run.visit_cleanups(edit self, kinds: Kinds, regions: [Region<Int>], calls: [C
   proved require pays_first(calls, owed_at(regions, @place))
   claim @keeps_up(regions) and not @is_over and owed_at(regions, @place) == owed[calls.size..]
 
-  for at, call in calls {
-    invariant @keeps_up(regions) and not @is_over and owed_at(regions, @place) == owed[at..]
-
+  for call in calls {
     proof a_cleanup_pays_the_first(kinds, regions, @place, call.place)
     @place = call.place
     @visited.push(@place)
