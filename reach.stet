@@ -87,6 +87,9 @@ pub fn find_unreachable<Action: Owned>(kinds: Kinds, regions: [Region<Action>]) 
         reason: Reason = if first < at { :earlier_handler(first) } else { :inner_regions }
         prove catches(kinds.ancestry, handler, handler.kind)
         prove catcher(kinds, region, handler.kind) == min(first, at)
+
+        // Saying this of the new report alone saves the prover a long search.
+        prove Unreachable { id, reason }.is_true_of(kinds, regions)
         found.push(Unreachable { id, reason })
       }
     }
