@@ -32,9 +32,7 @@
   2. Overlaps go from left to right, by where the shared positions begin. Of those that begin
      together, it names the outermost region that starts there, and the innermost one that this
      sticks out of. Of the two, the one that starts first is named first.
-- An empty region overlaps nothing, but its handlers are still checked.
 - Two nested regions with equal cleanups each have theirs listed, so that value appears twice.
-- Unreachable handlers don't stop a compile, and they stay in the table's chains.
 - A call that's given an unknown kind can't tell why it's unknown, so it always says "kind 1 comes
   from another hierarchy, or was added after compiling", with the kind's number.
 - Names of kinds are compared exactly, so "io" and "IO" are different kinds.
