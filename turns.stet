@@ -25,6 +25,7 @@ pub fn Run.new(regions: [Region<Int>], start: Int) -> Run {
   Run { place, visited: [place], is_over: false }
 }
 
+// Asks the turn's question, and follows the answer to its end, or to the cleanup that fails.
 pub fn Run.take_turn(
   edit self,
   kinds: Kinds,
@@ -35,6 +36,7 @@ pub fn Run.take_turn(
   proved require is_acceptable(kinds, regions) and flat.is_table_of(kinds, regions)
   proved require @keeps_up(regions) and not @is_over
   claim succeeds and @keeps_up(regions)
+  claim if turn.question is :move(:out) and turn.failing is none { @is_over }
 
   route = match turn.question {
     :signal(kind) => flat.signal(@place, kind) catch _ {
